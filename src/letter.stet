@@ -1,0 +1,55 @@
+// The shape of a letter. Lengths are whole units, x runs to the right, and y runs up.
+
+// No length that comes in is larger than this, so that a product of two fits in an Int.
+pub const max_length = 100_000_000
+
+pub type Length = Int where 0 <= it <= max_length
+pub type PositiveLength = Int where 1 <= it <= max_length
+
+pub data Point { x: Int, y: Int }
+pub data Edge { start: Point, end: Point }
+
+pub fn Edge.left(self) -> Int { min(@start.x, @end.x) }
+pub fn Edge.right(self) -> Int { max(@start.x, @end.x) }
+pub fn Edge.bottom(self) -> Int { min(@start.y, @end.y) }
+pub fn Edge.top(self) -> Int { max(@start.y, @end.y) }
+
+// A letter's leftmost point is at x = 0, so its position in a line is that of its left edge.
+pub type Letter {
+  pub readonly name: Char,
+  pub readonly polygons: List<List<Point>>,
+  pub readonly edges: List<Edge>,
+  pub readonly width: Int,
+  pub readonly bottom: Int,
+  pub readonly top: Int,
+}
+
+// Makes a letter from one or more polygons, which may be drawn at any x.
+pub fn Letter.new(name: Char, drawn: [List<Point>]) -> Letter {
+  (left, right) = extent(drawn, corner => corner.x)
+  (bottom, top) = extent(drawn, corner => corner.y)
+  polygons = drawn.map(corners => corners.map(corner => Point { ..corner, x: corner.x - left }))
+  edges = polygons.flat_map(corners => edges_around(corners))
+  Letter { name, polygons, edges, width: right - left, bottom, top }
+}
+
+// Returns the least and the greatest of one coordinate.
+fn extent(polygons: [List<Point>], coordinate: fn(Point) -> Int) -> (Int, Int) {
+  values = polygons.flat_map(corners => corners.map(coordinate))
+  (some(least), some(greatest)) = (values.min(), values.max()) else panic("a letter has corners")
+  (least, greatest)
+}
+
+fn edges_around(corners: [Point]) -> List<Edge> {
+  List.filled_by(corners.size, i => Edge {
+    start: corners[i],
+    end: corners[(i + 1) % corners.size],
+  })
+}
+
+// Returns true if the corners all lie on one straight line, and so enclose nothing.
+pub fn is_flat(corners: [Point]) -> Bool {
+  a = corners.first() else return true
+  b = corners.first_where(corner => corner != a) else return true
+  corners.all(c => (b.x - a.x) * (c.y - a.y) == (b.y - a.y) * (c.x - a.x))
+}
