@@ -1,0 +1,98 @@
+// Exact fractions of any size. Each slanted edge brings its own denominator to a gap's area, so no
+// fixed width would hold the sum.
+import big { Integer }
+
+// A fraction is kept in lowest terms, so `==` compares values.
+pub type Fraction { numerator: Integer, denominator: Integer }
+  claim @denominator.value() > 0
+
+Fraction is Equal
+
+pub Fraction is Shown {
+  fn text(self) -> Text {
+    if @denominator == Integer.from_int(1) { "{@numerator}" } else { "{@numerator}/{@denominator}" }
+  }
+}
+
+pub spec fn Fraction.over(self) -> Int { @numerator.value() }
+pub spec fn Fraction.under(self) -> Int { @denominator.value() }
+
+// Says that the fraction's value is over / under.
+pub spec fn Fraction.is_ratio(self, over: Int, under: Int) -> Bool {
+  @over() * under == over * @under()
+}
+
+pub fn whole(n: Int) -> Fraction {
+  claim result.is_ratio(n, 1)
+
+  Fraction { numerator: Integer.from_int(n), denominator: Integer.from_int(1) }
+}
+
+pub fn ratio(over: Int, under: Int) -> Fraction {
+  claim result.is_ratio(over, under)
+
+  reduced(Integer.from_int(over), Integer.from_int(under))
+}
+
+fn reduced(over: Integer, under: Integer) -> Fraction {
+  claim result.is_ratio(over.value(), under.value())
+
+  if under.is_zero() { panic("division by zero") }
+  factor = Integer.from_sign_and_magnitude(under.negative, over.magnitude.gcd(under.magnitude))
+  Fraction { numerator: divide_exactly(over, factor), denominator: divide_exactly(under, factor) }
+}
+
+fn divide_exactly(n: Integer, factor: Integer) -> Integer {
+  claim result.value() * factor.value() == n.value()
+
+  division = n.div_rem_floor(factor) else panic("a common factor isn't zero")
+  if not division.remainder.is_zero() { panic("a common factor leaves no remainder") }
+  division.quotient
+}
+
+pub fn Fraction.add(self, other: Fraction) -> Fraction {
+  claim result.is_ratio(@over() * other.under() + other.over() * @under(), @under() * other.under())
+
+  over = @numerator.mul(other.denominator).add(other.numerator.mul(@denominator))
+  reduced(over, @denominator.mul(other.denominator))
+}
+
+pub fn Fraction.sub(self, other: Fraction) -> Fraction {
+  claim result.is_ratio(@over() * other.under() - other.over() * @under(), @under() * other.under())
+
+  @add(Fraction { ..other, numerator: other.numerator.neg() })
+}
+
+pub fn Fraction.mul(self, other: Fraction) -> Fraction {
+  claim result.is_ratio(@over() * other.over(), @under() * other.under())
+
+  reduced(@numerator.mul(other.numerator), @denominator.mul(other.denominator))
+}
+
+pub fn Fraction.div(self, other: Fraction) -> Fraction {
+  claim result.is_ratio(@over() * other.under(), @under() * other.over())
+
+  reduced(@numerator.mul(other.denominator), @denominator.mul(other.numerator))
+}
+
+pub fn Fraction.is_below(self, other: Fraction) -> Bool {
+  claim result == (@over() * other.under() < other.over() * @under())
+
+  @numerator.mul(other.denominator).compare(other.numerator.mul(@denominator)) < 0
+}
+
+pub fn Fraction.min(self, other: Fraction) -> Fraction {
+  if @is_below(other) { self } else { other }
+}
+
+pub fn Fraction.max(self, other: Fraction) -> Fraction {
+  if @is_below(other) { other } else { self }
+}
+
+// Rounds down. This is for lengths, which fit in an Int.
+pub fn Fraction.floor(self) -> Int {
+  claim result * @under() <= @over() < (result + 1) * @under()
+
+  division = @numerator.div_rem_floor(@denominator) else panic("a denominator isn't zero")
+  division.quotient.to_int() else panic("a length fits in an Int")
+}
