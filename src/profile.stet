@@ -1,0 +1,80 @@
+// What one side of a letter looks like from its neighbor: how far it reaches out at each height.
+import ./fraction { Fraction, ratio, whole }
+import ./letter { Edge, Letter }
+
+// On the left side, reach is measured leftward, so on both sides the outermost edge is the one with
+// the greatest reach.
+pub table Side | outward: Int {
+  left         | -1
+  right        | 1
+}
+
+// A reach that changes steadily with height.
+pub data Line { at_zero: Fraction, slope: Fraction }
+
+pub fn Line.at(self, y: Fraction) -> Fraction { @at_zero.add(@slope.mul(y)) }
+
+// A straight part of a profile. Where two edges cross, it can end between whole heights.
+pub data Piece { bottom: Fraction, top: Fraction, line: Line }
+
+// Returns the pieces from the bottom up. There are none at heights that the letter skips, as an i
+// does below its dot.
+pub fn profile(letter: Letter, side: Side) -> List<Piece> {
+  var heights = letter.edges.map(edge => edge.start.y).sorted()
+  heights.dedup()
+
+  var pieces = List<Piece>()
+  for i in 1..heights.size {
+    (bottom, top) = (heights[i - 1], heights[i])
+    spanning = letter.edges.filter(edge => edge.bottom() <= bottom and top <= edge.top())
+    add_outermost(edit pieces, spanning.map(edge => line_of(edge, side)), whole(bottom), whole(top))
+  }
+
+  pieces
+}
+
+fn line_of(edge: Edge, side: Side) -> Line {
+  require edge.start.y != edge.end.y
+
+  slope = ratio(side.outward * (edge.end.x - edge.start.x), edge.end.y - edge.start.y)
+  Line { at_zero: whole(side.outward * edge.start.x).sub(slope.mul(whole(edge.start.y))), slope }
+}
+
+// Follows the outermost line up from `bottom`, and changes to any that overtakes it before `top`.
+fn add_outermost(edit pieces: List<Piece>, lines: [Line], bottom: Fraction, top: Fraction) {
+  var from = bottom
+  while from.is_below(top) {
+    leader = outermost_above(lines, from) else return
+    var to = top
+    for line in lines {
+      if leader.slope.is_below(line.slope) {
+        to = to.min(leader.at_zero.sub(line.at_zero).div(line.slope.sub(leader.slope)))
+      }
+    }
+
+    add_piece(edit pieces, Piece { bottom: from, top: to, line: leader })
+    from = to
+  }
+}
+
+// Returns the line that reaches farthest just above the height y.
+fn outermost_above(lines: [Line], y: Fraction) -> Line? {
+  var leader = try lines.first()
+  for line in lines[1..] {
+    (best, reach) = (leader.at(y), line.at(y))
+    if best.is_below(reach) or (best == reach and leader.slope.is_below(line.slope)) {
+      leader = line
+    }
+  }
+
+  leader
+}
+
+// A piece that continues the last one is joined to it, so that hidden corners don't split it.
+fn add_piece(edit pieces: List<Piece>, take piece: Piece) {
+  if edit pieces.last() is some(last) and last.top == piece.bottom and last.line == piece.line {
+    last.top = piece.top
+  } else {
+    pieces.push(piece)
+  }
+}
