@@ -33,3 +33,33 @@ pub fn Scribble.letter(self, name: Char = '?') -> Letter {
 fn points(corners: [Corner]) -> List<Point> {
   corners.map(corner => Point { x: corner.x, y: corner.y })
 }
+
+// The textbook test of two outlines' distance, which shares nothing with the clearance module.
+pub fn are_too_close(first: Letter, second: Letter, step: Int, minimum: Int) -> Bool {
+  first.edges.any(e => second.edges.any(f => {
+    p = Point { ..f.start, x: f.start.x + step }
+    q = Point { ..f.end, x: f.end.x + step }
+    (are_across(e.start, e.end, p, q) and are_across(p, q, e.start, e.end))
+      or [p, q].any(corner => is_near(corner, e.start, e.end, minimum))
+      or [e.start, e.end].any(corner => is_near(corner, p, q, minimum))
+  }))
+}
+
+fn cross(from: Point, p: Point, q: Point) -> i128 {
+  (p.x - from.x) * (q.y - from.y) - (p.y - from.y) * (q.x - from.x)
+}
+
+fn inner(from: Point, p: Point, q: Point) -> i128 {
+  (p.x - from.x) * (q.x - from.x) + (p.y - from.y) * (q.y - from.y)
+}
+
+fn are_across(start: Point, end: Point, p: Point, q: Point) -> Bool {
+  cross(start, end, p) * cross(start, end, q) < 0
+}
+
+fn is_near(p: Point, start: Point, end: Point, minimum: Int) -> Bool {
+  squared = i128(minimum) * minimum
+  if inner(start, p, end) <= 0 { return inner(start, p, p) < squared }
+  if inner(end, p, start) <= 0 { return inner(end, p, p) < squared }
+  cross(start, end, p) * cross(start, end, p) < squared * inner(start, end, end)
+}
