@@ -1,0 +1,12 @@
+test "a letter is held back by one that isn't its neighbor" {
+  row = Clearances { behind: [[], [3], [10, 2]] }
+  expect row.neighbor_steps() == [3, 2]
+  expect row.pack_left([3, 2]) == [0, 3, 10]
+  expect row.least_span() == 10
+}
+
+test "larger steps push the later letters along" {
+  expect Clearances { behind: [[], [3], [10, 2]] }.pack_left([7, 6]) == [0, 7, 13]
+}
+
+test "one letter has no span" { expect Clearances { behind: [[]] }.least_span() == 0 }
