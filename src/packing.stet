@@ -25,6 +25,7 @@ pub fn Clearances.neighbor_steps(self) -> List<Int> {
 pub fn Clearances.pack_left(self, steps: [Int]) -> List<Int> {
   require steps.size == @gap_count()
   claim @allow(result) and result[0] == 0
+  claim every j in 1..result.size { result[j] - result[j - 1] >= steps[j - 1] }
   claim every j in 1..result.size { @is_held(steps, result, j, result[j]) }
 
   var positions: List<Int> = [0]
@@ -34,6 +35,7 @@ pub fn Clearances.pack_left(self, steps: [Int]) -> List<Int> {
       every i in 0..k { positions[k] - positions[i] >= @behind[k][i] }
     }
 
+    invariant every k in 1..j { positions[k] - positions[k - 1] >= steps[k - 1] }
     invariant every k in 1..j { @is_held(steps, positions, k, positions[k]) }
 
     var position = positions[j - 1] + steps[j - 1]
@@ -60,6 +62,22 @@ pub spec fn Clearances.is_held(
 ) -> Bool {
   position == positions[j - 1] + steps[j - 1]
     or any i in 0..j { position == positions[i] + @behind[j][i] }
+}
+
+// Puts the last letter at `span`, and each other as far right as it can go with at least these
+// steps.
+pub fn Clearances.pack_right(self, steps: [Int], span: Int) -> List<Int> {
+  require steps.size == @gap_count()
+  claim result.size == @behind.size and result[@gap_count()] == span
+
+  var positions = List.filled(@behind.size, span)
+  for i in reverse 0..@gap_count() {
+    var position = positions[i + 1] - steps[i]
+    for j in i + 1..@behind.size { position = min(position, positions[j] - @behind[j][i]) }
+    positions[i] = position
+  }
+
+  positions
 }
 
 // Returns the least distance from the first letter's position to the last's.

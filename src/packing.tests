@@ -10,3 +10,7 @@ test "larger steps push the later letters along" {
 }
 
 test "one letter has no span" { expect Clearances { behind: [[]] }.least_span() == 0 }
+
+test "packing to the right is the mirror image" {
+  expect Clearances { behind: [[], [3], [10, 2]] }.pack_right([3, 2], 12) == [2, 10, 12]
+}
