@@ -1,4 +1,5 @@
 // Letters for the other tests.
+import ./font { Font }
 import ./letter { Letter, Point, is_flat }
 
 // Makes a letter from text such as "0,0 4,0 2,8", with " / " between polygons.
@@ -18,6 +19,14 @@ pub fn i() -> Letter { draw("0,0 2,0 2,10 0,10", 'I') }
 pub fn t() -> Letter { draw("4,0 6,0 6,8 10,8 10,10 0,10 0,8 4,8", 'T') }
 pub fn v() -> Letter { draw("5,0 10,10 0,10", 'V') }
 pub fn dot() -> Letter { draw("0,0 1,0 1,1 0,1", '.') }
+
+pub fn font_of(letters: [Letter]) -> Font {
+  Font { mm_per_unit: 1, letters: Map.of(letters, shape => (shape.name, shape)) }
+}
+
+pub fn small_font() -> Font {
+  font_of([a(), c(), i(), t(), v(), dot(), draw("0,8 1,8 1,10", '’')])
+}
 
 // A generated letter on a small grid, whose edges often cross, touch and overlap.
 pub data Scribble { first: [Corner; 4], second: [Corner; 3]? }
