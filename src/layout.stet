@@ -1,0 +1,132 @@
+// Sets the wording on the board.
+import ./clearance { closest_step, letters_apart }
+import ./evening { even_out }
+import ./gap { Gap }
+import ./letter { Length, Letter, PositiveLength }
+import ./packing { Clearances }
+import ./profile { profile }
+import ./wording { Wording }
+
+pub data Rules { margin: Length, minimum: PositiveLength, depth: Length, word_space: Length }
+pub data TooWide { needed: Int }
+
+pub type Layout {
+  pub readonly wording: Wording,
+  pub readonly rules: Rules,
+  pub readonly board_width: Int,
+  pub readonly positions: List<Int>,  // From the board's left edge to each letter's.
+  pub readonly gaps: List<Gap>,       // Each one follows the letter that has the same index.
+}
+  claim @positions.size == @wording.slots.size
+
+  // No two letters are closer than the minimum, whether or not they're neighbors.
+  claim every j in 0..@positions.size {
+    every i in 0..j {
+      letters_apart(
+        @wording.letter(i),
+        @wording.letter(j),
+        @positions[j] - @positions[i],
+        @rules.minimum,
+      )
+    }
+  }
+
+  // Each letter both starts and ends to the right of every earlier one.
+  claim every j in 0..@positions.size {
+    every i in 0..j {
+      in_order(@wording.letter(i), @wording.letter(j), @positions[j] - @positions[i])
+    }
+  }
+
+  // Every letter is inside the margins.
+  claim every i in 0..@positions.size {
+    @rules.margin <= @positions[i] <= @board_width - @rules.margin - @wording.letter(i).width
+  }
+
+spec fn in_order(first: Letter, second: Letter, step: Int) -> Bool {
+  step > 0 and step + second.width > first.width
+}
+
+spec fn is_safe_from(first: Letter, second: Letter, least: Int, minimum: Int) -> Bool {
+  in_order(first, second, least) and every step: Int {
+    if step >= least { letters_apart(first, second, step, minimum) }
+  }
+}
+
+pub fn fit(wording: Wording, rules: Rules, board_width: Int) -> Layout {
+  spec least = needed_width(wording, rules, clearances(wording, rules))
+  claim if board_width < least { fails TooWide { needed } and needed == least } else { succeeds }
+  claim if succeeds {
+    identical(result.wording, wording)
+      and result.rules == rules
+      and result.board_width == board_width
+  }
+
+  row = clearances(wording, rules)
+  needed = needed_width(wording, rules, row)
+  if board_width < needed { fail TooWide { needed } }
+
+  gaps = measure_gaps(wording, rules.depth)
+  span = board_width - 2 * rules.margin - wording.last_letter().width
+  offsets: List<Int> = if wording.slots.size == 1 {
+    [span / 2]
+  } else {
+    // A word space comes on top of an even gap, so it's left out of the width that's evened.
+    means =
+      List.filled_by(gaps.size, i => gaps[i].mean_width(-word_space(wording, rules, i, i + 1)))
+    even_out(row, means, span)
+  }
+
+  positions = offsets.map(offset => rules.margin + offset)
+  Layout { wording, rules, board_width, positions, gaps }
+}
+
+fn needed_width(wording: Wording, rules: Rules, row: Clearances) -> Int {
+  row.least_span() + wording.last_letter().width + 2 * rules.margin
+}
+
+pub fn word_space(wording: Wording, rules: Rules, earlier: Int, later: Int) -> Int {
+  claim result >= 0
+
+  wording.spaces_between(earlier, later) * rules.word_space
+}
+
+fn clearances(wording: Wording, rules: Rules) -> Clearances {
+  claim result.behind.size == wording.slots.size
+  claim every j in 0..wording.slots.size {
+    every i in 0..j {
+      is_safe_from(wording.letter(i), wording.letter(j), result.behind[j][i], rules.minimum)
+    }
+  }
+
+  Wording { shapes, slots } = wording
+  by_shape = shapes.map(first => shapes.map(second => least_step(first, second, rules.minimum)))
+  behind = List.filled_by(slots.size, j => List.filled_by(j, i => {
+    by_shape[slots[i].shape][slots[j].shape] + word_space(wording, rules, i, j)
+  }))
+
+  Clearances { behind }
+}
+
+// The minimum alone wouldn't keep the order, since a full stop can slide right under a quote.
+fn least_step(first: Letter, second: Letter, minimum: PositiveLength) -> Int {
+  claim is_safe_from(first, second, result, minimum)
+
+  closest_step(first, second, minimum, stop: max(first.width - second.width, 0) + 1)
+}
+
+fn measure_gaps(wording: Wording, depth: Length) -> List<Gap> {
+  Wording { shapes, slots } = wording
+  lefts = shapes.map(shape => profile(shape, :left))
+  rights = shapes.map(shape => profile(shape, :right))
+
+  var by_pair = Map<(Int, Int), Gap>(), gaps = List<Gap>()
+  for i in 1..slots.size {
+    (first, second) = (slots[i - 1].shape, slots[i].shape)
+    gaps.push(by_pair.get_or_insert_by((first, second), () => {
+      gap.measure(rights[first], lefts[second], depth) else gap.between_boxes(shapes[first].width)
+    }))
+  }
+
+  gaps
+}

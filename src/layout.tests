@@ -1,0 +1,76 @@
+import ./shapes { Scribble, are_too_close, font_of, small_font }
+import ./wording { spell }
+
+const usual = Rules { margin: 0, minimum: 2, depth: 4, word_space: 5 }
+
+fn positions(text: Str, board_width: Int, rules: Rules = usual) -> List<Int> {
+  fit(spell(small_font(), text), rules, board_width).positions
+}
+
+test "A and V overlap, to leave the same area as upright letters" {
+  layout = fit(spell(small_font(), "IIAVI"), Rules { ..usual, depth: 0 }, 33)
+  expect layout.positions == [0, 5, 10, 18, 31]
+  for i, measured in layout.gaps {
+    expect "{measured.area(layout.positions[i + 1] - layout.positions[i])}" == "30"
+  }
+}
+
+test "looking deeper into a C brings the next letter closer" {
+  expect positions("CII", 34, Rules { ..usual, depth: 0 }) == [0, 20, 32]
+  expect positions("CII", 34, Rules { ..usual, depth: 8 }) == [0, 18, 32]
+}
+
+test "two Ts keep their distance over a full stop" {
+  expect positions("T.T", 22) == [0, 11, 12]
+  expect positions("T.T", 21) fails TooWide { needed: 22 }
+}
+
+test "a word space is added to an even gap, and isn't squeezed" {
+  expect positions("II I", 19) == [0, 6, 17]
+  expect positions("II I", 14) fails TooWide { needed: 15 }
+}
+
+test "the margins count toward the width that's needed" {
+  expect positions("II", 12, Rules { ..usual, margin: 3 }) == [3, 7]
+  expect positions("II", 1, Rules { ..usual, margin: 3 }) fails TooWide { needed: 12 }
+}
+
+test "a single letter is centered" {
+  expect positions("A", 21) == [5]
+  expect positions("A", 9) fails TooWide { needed: 10 }
+}
+
+test "letters that share no height keep their order, and are spaced by their boxes" {
+  expect positions(".’", 1) fails TooWide { needed: 2 }
+  expect positions("I.’", 12) == [0, 6, 11]
+}
+
+type Key = Int where 0 <= it <= 3
+
+test "the width that's asked for is the least that works, and keeps all letters apart" (
+  scribbles: [Scribble; 3],
+  keys: [Key; 5],
+  lengths: [Key; 4],
+) {
+  names = ['a', 'b', 'c', ' ']
+  font = font_of(List.filled_by(3, i => scribbles[i].letter(names[i])))
+  spelled = spell(font, "a" + keys.map(key => "{names[key]}").join(""))
+  rules = Rules {
+    margin: lengths[0],
+    minimum: lengths[1] + 1,
+    depth: lengths[2],
+    word_space: lengths[3],
+  }
+
+  var needed = 0
+  _ = fit(spelled, rules, 0) catch refusal { needed = refusal.needed }
+  expect fit(spelled, rules, needed - 1) fails TooWide { .. }
+
+  placed = fit(spelled, rules, needed + each(0, 7)).positions
+  for j in 0..placed.size {
+    for i in 0..j {
+      step = placed[j] - placed[i]
+      expect not are_too_close(spelled.letter(i), spelled.letter(j), step, rules.minimum)
+    }
+  }
+}
