@@ -8,6 +8,13 @@ pub type UnitSize = Millimeters where 0 < it <= 1000
 pub data Font { mm_per_unit: UnitSize, letters: Map<Char, Letter> }
 pub data BadFont { message: Text }
 
+// Returns the height of the tallest letter.
+pub fn Font.tallest(self) -> Int {
+  var tallest = 0
+  for _, shape in @letters { tallest = max(tallest, shape.top - shape.bottom) }
+  tallest
+}
+
 type Coordinate = Int where -max_length <= it <= max_length
 type Drawing = List<List<(Coordinate, Coordinate)>>
 

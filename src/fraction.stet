@@ -1,6 +1,7 @@
 // Exact fractions of any size. Each slanted edge brings its own denominator to a gap's area, so no
 // fixed width would hold the sum.
 import big { Integer }
+import decimal
 
 // A fraction is kept in lowest terms, so `==` compares values.
 pub type Fraction { numerator: Integer, denominator: Integer }
@@ -95,4 +96,11 @@ pub fn Fraction.floor(self) -> Int {
 
   division = @numerator.div_rem_floor(@denominator) else panic("a denominator isn't zero")
   division.quotient.to_int() else panic("a length fits in an Int")
+}
+
+// Rounds to two decimal places, for people to read.
+pub fn Fraction.to_hundredths(self) -> Text {
+  rounded = @numerator.mul_int(100).div_rounded(@denominator, :half_up)
+    else panic("a denominator isn't zero")
+  decimal.text(rounded.to_i128() else panic("an area fits in an i128"), 2)
 }

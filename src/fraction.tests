@@ -21,3 +21,8 @@ test "a sum stays exact past 128 bits" {
   expect "{harmonic}"
     == "14466636279520351160221518043104131447711/2788815009188499086581352357412492142272"
 }
+
+test "rounding for display" {
+  expect [ratio(2, 3), ratio(-1, 8), ratio(-1, 999), whole(7)].map(n => n.to_hundredths()).join(" ")
+    == "0.67 -0.13 0.00 7.00"
+}
