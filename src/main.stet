@@ -1,19 +1,21 @@
-// The command line, which reads the font and reports the outcome.
+// The command line, which reads the font, saves the layout and reports the outcome.
 import cli
 import io
 import system
+import ./drawing
 import ./font { BadFont, Font }
 import ./layout { Rules, TooWide }
 import ./letter { Length, PositiveLength }
 import ./report
 import ./wording { BadWording }
 
-// Spaces a line of sign letters evenly across a board, and prints a spacing table.
+// Spaces a line of sign letters evenly across a board, saves the layout and prints a spacing table.
 // All lengths are whole numbers of the font's units.
 data Options {
   font: cli.File,  // a JSON file of polygon letters
   wording: Text,
   width: PositiveLength,        // the board's width
+  out: cli.File,                // where to save the full-size layout, as SVG
   margin: Length = 0,           // room to leave at each end of the board
   minimum: PositiveLength = 1,  // the least distance between any two letters
   // how far to look past a gap's narrowest point (default: 1/4 of the tallest letter)
@@ -21,7 +23,9 @@ data Options {
   space: Length?,  // extra room between words (default: 1/3 of the tallest letter)
 }
 
-Options is cli.Cli { font as "FONT", wording as "WORDING" }
+Options is cli.Cli { font as "FONT", wording as "WORDING", out as "-o --out" }
+
+data OverwritesFont {}
 
 fn rules_for(options: Options, typeface: Font) -> Rules {
   Rules {
@@ -33,9 +37,15 @@ fn rules_for(options: Options, typeface: Font) -> Rules {
 }
 
 fn run(options: Options) {
+  // Wording that's refused leaves any earlier layout alone.
+  claim before io.save_or_print(_, _) { layout.fit returned _ }
+
   typeface = font.parse(io.read(options.font.path()))
+  if io.is_same_file(options.font.path(), options.out.path()) { fail OverwritesFont {} }
+
   spelled = wording.spell(typeface, options.wording)
   fitted = layout.fit(spelled, rules_for(options, typeface), options.width)
+  io.save_or_print(options.out.path(), add => add(drawing.svg(fitted, typeface.mm_per_unit)))
   io.write_stdout(report.spacing_table(fitted, typeface.mm_per_unit))
 }
 
@@ -51,6 +61,7 @@ fn main() -> u8 {
         complain(1, "the wording needs a width of {e.needed}, but the board's is {options.width}")
       BadWording(e) => complain(2, e.message())
       BadFont(e) => complain(2, "{options.font.text()}: {e.message}")
+      OverwritesFont(_) => complain(2, "--out would overwrite the font")
       io.Error(e) => complain(3, "{e}")
     }
   }

@@ -1,5 +1,5 @@
 // These tests run the real main on a simulated machine.
-import server/scenarios { CommandResult, run_command }
+import server/scenarios { CommandResult, check_all_or_nothing, read_file, run_command, write_file }
 
 const half_mm_font = """
   \{"mm_per_unit": 0.5, "letters": \{
@@ -13,6 +13,8 @@ fn with_tool(scene: fn()) {
   files = [("font.json", half_mm_font), ("bad.json", `{"letters": {"A": []}}`)]
   scenarios.run(main, autostart: false, files: files.map(x => (x.0, x.1.bytes)), scene)
 }
+
+fn sign(arguments: Str) -> CommandResult { run_command("{arguments} --out sign.svg") }
 
 fn refusal(exit_code: u8, message: Str) -> CommandResult {
   CommandResult { exit_code, stderr: "signspace: {message}\n" }
@@ -31,41 +33,78 @@ test "the table gives each letter's place, and the gap before it" with scenarios
 
     """
   with_tool(() => {
-    expect run_command("font.json 'AII I' --width 32 --margin 1")
-      == CommandResult { stdout: expected }
+    expect sign("font.json 'AII I' --width 32 --margin 1") == CommandResult { stdout: expected }
   })
 }
 
 test "wording that can't fit is refused with the width it needs" with scenarios {
   with_tool(() => {
     command = "font.json 'AI I' --minimum 3 --space 6 --margin 2"
-    expect run_command("{command} --width 26")
+    expect sign("{command} --width 26")
       == refusal(1, "the wording needs a width of 27, but the board's is 26")
-    expect run_command("{command} --width 27").exit_code == 0
+    expect sign("{command} --width 27").exit_code == 0
   })
 }
 
 test "the depth can be chosen" with scenarios {
   with_tool(() => {
-    expect run_command("font.json AI --width 10 --depth 0").stdout.ends_with(" 12\n")
-    expect run_command("font.json AI --width 10 --depth 7").stdout.ends_with(" 54\n")
+    expect sign("font.json AI --width 10 --depth 0").stdout.ends_with(" 12\n")
+    expect sign("font.json AI --width 10 --depth 7").stdout.ends_with(" 54\n")
   })
 }
 
 test "bad input is explained" with scenarios {
   with_tool(() => {
-    expect run_command("font.json AXE --width 99") == refusal(2, `the font has no "X", "E"`)
-    expect run_command("font.json ' ' --width 99") == refusal(2, "the wording has no letters")
-    expect run_command("bad.json A --width 99")
+    expect sign("font.json AXE --width 99") == refusal(2, `the font has no "X", "E"`)
+    expect sign("font.json ' ' --width 99") == refusal(2, "the wording has no letters")
+    expect sign("bad.json A --width 99")
       == refusal(2, `bad.json: letter "A": it needs at least one polygon`)
-    expect run_command("none.json A --width 99")
-      == refusal(3, `"none.json": no such file or folder`)
+    expect sign("none.json A --width 99") == refusal(3, `"none.json": no such file or folder`)
   })
 }
 
 test "a length that's out of range is refused" with scenarios {
   option = each("--minimum 0", "--depth -1", "--margin 100000001", "--space 1.5")
   with_tool(() => {
-    expect run_command("font.json A --width 99 {option}").exit_code == 2
+    expect sign("font.json A --width 99 {option}").exit_code == 2
+  })
+}
+
+test "the layout is full size, the right way up, and where the table says" with scenarios {
+  expected = """
+    <svg xmlns="http://www.w3.org/2000/svg" viewBox="0 0 21 17"
+      width="10.5mm" height="8.5mm">
+      <path fill-rule="evenodd" d="M1,13 L8,13 L1,1 Z" aria-label="A"/>
+      <path fill-rule="evenodd" d="M14,16 L20,16 L20,10 L14,10 Z M15,13 L19,15 L19,11 Z" aria-label="&lt;"/>
+    </svg>
+
+    """
+  with_tool(() => {
+    rows = sign("font.json 'A<' --width 21 --margin 1").stdout.lines()
+    expect rows[3..].map(row => row.words().list()[..3].join(" ")) == ["A 1 8", "< 14 20"]
+    expect read_file("sign.svg") == expected
+  })
+}
+
+test "a refusal leaves the earlier layout alone" with scenarios {
+  with_tool(() => {
+    write_file("sign.svg", "earlier")
+    expect sign("font.json AA --width 5").exit_code == 1
+    expect read_file("sign.svg") == "earlier"
+  })
+}
+
+test "the layout can't replace the font" with scenarios {
+  with_tool(() => {
+    expect run_command("font.json A --width 99 -o ./font.json")
+      == refusal(2, "--out would overwrite the font")
+    expect read_file("font.json") == half_mm_font
+  })
+}
+
+test "whatever fails, the layout is the old one or the new one" with scenarios {
+  with_tool(() => {
+    expect sign("font.json AI --width 20").exit_code == 0
+    check_all_or_nothing("font.json IA --width 30 -o sign.svg")
   })
 }
