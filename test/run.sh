@@ -1,0 +1,46 @@
+#!/bin/sh
+# Runs the built program on the sample font, and on wording and letters far larger than a sign's.
+set -eu
+
+font="$(dirname "$0")/../fonts/block.json"
+
+# Asks how wide a board the wording needs, and checks that it fits that one and no narrower.
+fit_tightly() {
+  rm -f sign.svg
+  needed=$("$PROGRAM" "$@" --width 1 -o sign.svg 2>&1 | sed 's/.*needs a width of \([0-9]*\),.*/\1/')
+  code=0
+  "$PROGRAM" "$@" --width $((needed - 1)) -o sign.svg 2> refusal || code=$?
+  test "$code" = 1
+  test ! -e sign.svg
+  "$PROGRAM" "$@" --width "$needed" -o sign.svg > table
+  test "$(tail -n 1 table | awk '{ print $3 }')" = "$needed"
+}
+
+expect_letters() { test "$(grep -c '<path' sign.svg)" = "$1"; }
+
+echo "every letter of the sample font"
+fit_tightly "$font" "ABCDEFGHIJKLM NOPQRSTUVWXYZ .,-'!" --minimum 5
+expect_letters 31
+
+echo "2,000 letters"
+long=$(awk 'BEGIN { for (i = 0; i < 200; i++) printf "T.T RAILWAY " }')
+fit_tightly "$font" "$long" --minimum 5
+"$PROGRAM" "$font" "$long" --width 100000000 -o sign.svg > table
+expect_letters 2000
+
+echo "letters of 1,000 corners"
+awk 'BEGIN {
+  printf "{\"letters\": {"
+  for (lobes = 2; lobes <= 9; lobes++) {
+    printf "%s\"%d\": [[", (lobes > 2 ? "," : ""), lobes
+    for (i = 0; i < 1000; i++) {
+      angle = 6.283185 * i / 1000
+      radius = 7000 + 3000 * sin(lobes * angle)
+      printf "%s[%d,%d]", (i > 0 ? "," : ""), 10000 + radius * cos(angle), 10000 + radius * sin(angle)
+    }
+    printf "]]"
+  }
+  print "}}"
+}' > curves.json
+fit_tightly curves.json 2345678998765432 --minimum 100
+expect_letters 16
