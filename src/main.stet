@@ -9,12 +9,16 @@ import ./letter { Length, PositiveLength }
 import ./report
 import ./wording { BadWording }
 
+// A board may be far wider than any other length, so that the width named in a refusal can be
+// given.
+type BoardWidth = Int where 1 <= it <= 50_000_000_000_000
+
 // Spaces a line of sign letters evenly across a board, saves the layout and prints a spacing table.
 // All lengths are whole numbers of the font's units.
 data Options {
   font: cli.File,  // a JSON file of polygon letters
   wording: Text,
-  width: PositiveLength,        // the board's width
+  width: BoardWidth,            // the board's width
   out: cli.File,                // where to save the full-size layout, as SVG
   margin: Length = 0,           // room to leave at each end of the board
   minimum: PositiveLength = 1,  // the least distance between any two letters

@@ -108,3 +108,16 @@ test "whatever fails, the layout is the old one or the new one" with scenarios {
     check_all_or_nothing("font.json IA --width 30 -o sign.svg")
   })
 }
+
+test "the width that's needed is accepted, even when every length is at its limit" with scenarios {
+  huge =
+    `{"letters": {"A": [[[-N, -N], [N, -99999999], [1, N]]], "V": [[[-N, N], [N, N], [0, -N]]]}}`
+  command = "huge.json 'AV A' --margin N --minimum N --depth N --space N".replace("N", "100000000")
+  with_tool(() => {
+    write_file("huge.json", huge.replace("N", "100000000"))
+    complaint = sign("{command} --width 1").stderr
+    needed = complaint.words().list()[7].trim_suffix(",")
+    expect sign("{command} --width {needed}").exit_code == 0
+    expect sign("{command} --width 50000000000000").exit_code == 0
+  })
+}
