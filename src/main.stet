@@ -22,7 +22,7 @@ data Options {
   out: cli.File,                // where to save the full-size layout, as SVG
   margin: Length = 0,           // room to leave at each end of the board
   minimum: PositiveLength = 1,  // the least distance between any two letters
-  // how far to look past a gap's narrowest point (default: 1/4 of the tallest letter)
+  // how far to look past a gap's narrowest point (default: 1/6 of the tallest letter)
   depth: Length?,
   space: Length?,  // extra room between words (default: 1/3 of the tallest letter)
 }
@@ -35,7 +35,7 @@ fn rules_for(options: Options, typeface: Font) -> Rules {
   Rules {
     margin: options.margin,
     minimum: options.minimum,
-    depth: options.depth else (typeface.tallest() / 4),
+    depth: options.depth else (typeface.tallest() / 6),
     word_space: options.space else (typeface.tallest() / 3),
   }
 }

@@ -33,7 +33,8 @@ test "the table gives each letter's place, and the gap before it" with scenarios
 
     """
   with_tool(() => {
-    expect sign("font.json 'AII I' --width 32 --margin 1") == CommandResult { stdout: expected }
+    expect sign("font.json 'AII I' --width 32 --margin 1 --depth 3")
+      == CommandResult { stdout: expected }
   })
 }
 
@@ -46,8 +47,9 @@ test "wording that can't fit is refused with the width it needs" with scenarios 
   })
 }
 
-test "the depth can be chosen" with scenarios {
+test "the depth is a sixth of the tallest letter, unless it's chosen" with scenarios {
   with_tool(() => {
+    expect sign("font.json AI --width 10").stdout.contains("depth 2.")
     expect sign("font.json AI --width 10 --depth 0").stdout.ends_with(" 12\n")
     expect sign("font.json AI --width 10 --depth 7").stdout.ends_with(" 54\n")
   })
