@@ -37,18 +37,22 @@ fn widen(row: Clearances, steps: [Int], can_grow: [Bool], turns: Turns, span: In
 
   growing = can_grow.find(true) else panic("some gap can grow")
   var fitting = turns.of(growing, steps[growing]), too_many = turns.of(growing, span) + 1
-  for gap, step in steps { fitting = min(fitting, turns.of(gap, step)) }
+  for gap, step in steps {
+    if can_grow[gap] { fitting = min(fitting, turns.of(gap, step)) }
+  }
 
-  var widest: List<Int> = copy steps
+  // On a tight board the answer is usually near, so the search starts with short strides.
+  var widest: List<Int> = copy steps, stride = 1
   while too_many - fitting > 1 {
     invariant widest.size == steps.size and row.span(widest) <= span
 
-    turn = fitting + (too_many - fitting) / 2
+    turn = fitting + min(stride, (too_many - fitting) / 2)
     trial = List.filled_by(steps.size, gap => {
       if can_grow[gap] { max(steps[gap], turns.step_before(gap, turn)) } else { steps[gap] }
     })
 
     if row.span(trial) <= span {
+      stride = 2 * (turn - fitting)
       fitting = turn
       widest = trial
     } else {
