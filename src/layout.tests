@@ -74,3 +74,8 @@ test "the width that's asked for is the least that works, and keeps all letters 
     }
   }
 }
+
+test "a pair's gap is reused only for the same letters in the same order" {
+  gaps = fit(spell(small_font(), "CICCI"), usual, 99).gaps
+  expect gaps.map(measured => "{measured.area(12)}").join(" ") == "44 100 44 44"
+}

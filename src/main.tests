@@ -123,3 +123,10 @@ test "the width that's needed is accepted, even when every length is at its limi
     expect sign("{command} --width 50000000000000").exit_code == 0
   })
 }
+
+test "wording may begin with a hyphen after --" with scenarios {
+  with_tool(() => {
+    expect run_command("--width 99 -o sign.svg -- font.json -A")
+      == refusal(2, `the font has no "-"`)
+  })
+}
