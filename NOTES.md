@@ -19,3 +19,21 @@
    works.
 5. The gaps are even: none is left narrow while it could take room from a wider one.
 6. The layout is full size, and shows the letters where the table says they are.
+
+## Other rules that a user would notice
+- Each letter starts and ends at least a unit to the right of the one before, so a full stop never
+  goes wholly under a T.
+- A letter is only put where it could slide in from the right, so never inside or hooked into
+  another.
+- A word space is never squeezed, and counts toward the width that's needed. Spaces at either end of
+  the wording are ignored.
+- Letters that share no height have an area of 0, and are spaced by their bounding boxes.
+- A spare unit goes to the narrowest gap, and to the leftmost of equals, so two like pairs may
+  differ by a unit.
+- A single letter is centered, rounding to the left.
+- The SVG's page is as wide as the board, and as high as the letters plus a margin above and below.
+- A letter's name is one Unicode character, and case matters. Wording with letters that the font
+  lacks is refused, naming them all.
+- Where two polygons of one letter overlap, the overlap is drawn as a hole.
+- An existing layout is replaced whole, or left alone if the wording is refused. `--out` can't be
+  the font.
