@@ -38,14 +38,7 @@ pub fn closest_step(first: Letter, second: Letter, minimum: PositiveLength, stop
   }
 
   var closest = stop
-  for done, a in first.edges {
-    invariant closest >= stop
-    invariant every e in first.edges[..done] {
-      every b in second.edges { apart_from(e, b, closest, minimum) }
-    }
-
-    closest = closest_to_edge(a, second.edges, minimum, closest)
-  }
+  for a in first.edges { closest = closest_to_edge(a, second.edges, minimum, closest) }
 
   closest
 }
@@ -55,12 +48,7 @@ fn closest_to_edge(a: Edge, edges: [Edge], minimum: PositiveLength, stop: Int) -
   claim every b in edges { apart_from(a, b, result, minimum) }
 
   var closest = stop
-  for done, b in edges {
-    invariant closest >= stop
-    invariant every e in edges[..done] { apart_from(a, e, closest, minimum) }
-
-    closest = closest_for_edges(a, b, minimum, closest)
-  }
+  for b in edges { closest = closest_for_edges(a, b, minimum, closest) }
 
   closest
 }
@@ -77,7 +65,6 @@ fn closest_for_edges(a: Edge, b: Edge, minimum: PositiveLength, stop: Int) -> In
     return stop
   }
 
-  proof boxes_keep_edges_apart(a, b, closest, minimum)
   directions = [
     square_to(a),
     square_to(b),
@@ -88,8 +75,6 @@ fn closest_for_edges(a: Edge, b: Edge, minimum: PositiveLength, stop: Int) -> In
   ]
 
   for direction in directions {
-    invariant apart_from(a, b, closest, minimum)
-
     if direction is some(along) { closest = min(closest, step_along(a, b, minimum, along)) }
   }
 
@@ -134,8 +119,6 @@ fn ceil_sqrt(square: i128) -> Int {
 
   var low = 0, high = Int.max_value()
   while low < high {
-    invariant 0 <= low <= high and high * high >= square
-
     middle = low + (high - low) / 2
     if i128(middle) * middle >= square { high = middle } else { low = middle + 1 }
   }

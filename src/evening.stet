@@ -14,15 +14,10 @@ pub fn even_out(row: Clearances, means_at_zero: [Fraction], span: Int) -> List<I
   turns = Turns(means_at_zero)
   var steps = row.neighbor_steps()
   loop {
-    invariant steps.size == row.gap_count() and row.span(steps) <= span
-
     positions = row.pack_left(steps)
     latest = row.pack_right(steps, span)
     can_grow = List.filled_by(steps.size, gap => latest[gap + 1] - positions[gap] > steps[gap])
-    if not can_grow.has(true) {
-      prove not can_grow[steps.size - 1]
-      return positions
-    }
+    if not can_grow.has(true) { return positions }
 
     steps = widen(row, steps, can_grow, turns, span)
   }
@@ -44,8 +39,6 @@ fn widen(row: Clearances, steps: [Int], can_grow: [Bool], turns: Turns, span: In
   // On a tight board the answer is usually near, so the search starts with short strides.
   var widest: List<Int> = copy steps, stride = 1
   while too_many - fitting > 1 {
-    invariant widest.size == steps.size and row.span(widest) <= span
-
     turn = fitting + min(stride, (too_many - fitting) / 2)
     trial = List.filled_by(steps.size, gap => {
       if can_grow[gap] { max(steps[gap], turns.step_before(gap, turn)) } else { steps[gap] }

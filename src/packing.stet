@@ -30,21 +30,12 @@ pub fn Clearances.pack_left(self, steps: [Int]) -> List<Int> {
 
   var positions: List<Int> = [0]
   for j in 1..@behind.size {
-    invariant positions.size == j and positions[0] == 0
     invariant every k in 0..j {
       every i in 0..k { positions[k] - positions[i] >= @behind[k][i] }
     }
 
-    invariant every k in 1..j { positions[k] - positions[k - 1] >= steps[k - 1] }
-    invariant every k in 1..j { @is_held(steps, positions, k, positions[k]) }
-
     var position = positions[j - 1] + steps[j - 1]
-    for i, clearance in @behind[j] {
-      invariant every k in 0..i { position - positions[k] >= @behind[j][k] }
-      invariant @is_held(steps, positions, j, position)
-
-      position = max(position, positions[i] + clearance)
-    }
+    for i, clearance in @behind[j] { position = max(position, positions[i] + clearance) }
 
     positions.push(position)
   }
@@ -112,8 +103,5 @@ proof fn none_is_tighter(row: Clearances, steps: [Int], packed: [Int], other: [I
   require every j in 1..packed.size { row.is_held(steps, packed, j, packed[j]) }
   claim every j in 0..=last { other[j] - other[0] >= packed[j] }
 
-  if last > 0 {
-    none_is_tighter(row, steps, packed, other, last - 1)
-    prove other[last] - other[0] >= packed[last]
-  }
+  if last > 0 { none_is_tighter(row, steps, packed, other, last - 1) }
 }

@@ -1,6 +1,6 @@
 // Letters for the other tests.
 import ./font { Font }
-import ./letter { Letter, Point, is_flat }
+import ./letter { Letter, Point }
 
 // Makes a letter from text such as "0,0 4,0 2,8", with " / " between polygons.
 pub fn draw(polygons: Str, name: Char = '?') -> Letter {

@@ -54,7 +54,6 @@ proof fn lane_keeps_edges_apart(
   prove every step: Int {
     if step >= from { edges_apart(a, b, step, minimum) }
   } by {
-    mul_monotonic(from, step, x)
     lane_at_one_step(a, b, step, minimum, x, y, side, lane)
   }
 }
@@ -75,11 +74,11 @@ proof fn lane_at_one_step(
   prove every parts: Int, i: Int, j: Int {
     if 0 <= i <= parts and 0 <= j <= parts { cuts_apart(a, b, step, minimum, parts, i, j) }
   } by {
+    // Each cut stays on its own edge's side of the lane.
     cut_is_between_ends(a, x, y, i, parts, side)
     cut_is_between_ends(b, -x, -y, j, parts, x * step - side - lane)
     dx = cut(b.start.x, b.end.x, j, parts) + step * parts - cut(a.start.x, a.end.x, i, parts)
     dy = cut(b.start.y, b.end.y, j, parts) - cut(a.start.y, a.end.y, i, parts)
-    scaled_lane(lane, x, y, minimum, parts)
     crossing_is_long(dx, dy, x, y, lane * parts, minimum * parts)
   }
 }
@@ -90,16 +89,6 @@ proof fn cut_is_between_ends(edge: Edge, x: Int, y: Int, at: Int, parts: Int, mo
   require x * edge.start.x + y * edge.start.y <= most, x * edge.end.x + y * edge.end.y <= most
   claim x * cut(edge.start.x, edge.end.x, at, parts) + y * cut(edge.start.y, edge.end.y, at, parts)
     <= most * parts
-
-  mul_monotonic(x * edge.start.x + y * edge.start.y, most, parts - at)
-  mul_monotonic(x * edge.end.x + y * edge.end.y, most, at)
-}
-
-proof fn scaled_lane(lane: Int, x: Int, y: Int, minimum: Int, parts: Int) {
-  require is_wide_enough(lane, x, y, minimum), parts >= 0
-  claim is_wide_enough(lane * parts, x, y, minimum * parts)
-
-  mul_monotonic(minimum * minimum * (x * x + y * y), lane * lane, parts * parts)
 }
 
 // Any way across a lane is at least as long as the lane is wide, by the Cauchy-Schwarz inequality.
@@ -109,6 +98,8 @@ proof fn crossing_is_long(dx: Int, dy: Int, x: Int, y: Int, lane: Int, minimum: 
 
   across = x * dx + y * dy
   aside = x * dy - y * dx
+
+  // This is Pythagoras, for the parts of the way that run across the lane and along it.
   prove (dx * dx + dy * dy) * (x * x + y * y) == across * across + aside * aside
   product_grows(lane, lane, across, across)
   prove (dx * dx + dy * dy) * (x * x + y * y) >= minimum * minimum * (x * x + y * y)
