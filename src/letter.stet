@@ -23,12 +23,64 @@ pub type Letter {
   pub readonly bottom: Int,
   pub readonly top: Int,
 }
+  // The edges, which are measured, are the sides of the polygons, which are drawn.
+  claim every corners in @polygons {
+    every i in 0..corners.size {
+      any edge in @edges { is_side(edge, corners, i) }
+    }
+  }
+
+  claim every edge in @edges {
+    any corners in @polygons {
+      any i in 0..corners.size { is_side(edge, corners, i) }
+    }
+  }
+
+  // The width, bottom and top are those of the smallest box that holds every corner.
+  claim every corners in @polygons {
+    every corner in corners { 0 <= corner.x <= @width and @bottom <= corner.y <= @top }
+  }
+
+  claim has_corner_at_x(@polygons, 0) and has_corner_at_x(@polygons, @width)
+  claim has_corner_at_y(@polygons, @bottom) and has_corner_at_y(@polygons, @top)
+
+// Says that the edge runs from corner i to the next, or from the last corner back to the first.
+spec fn is_side(edge: Edge, corners: [Point], i: Int) -> Bool {
+  0 <= i < corners.size
+    and edge.start == corners[i]
+    and edge.end == corners[if i == corners.size - 1 { 0 } else { i + 1 }]
+}
+
+spec fn has_corner_at_x(polygons: [List<Point>], x: Int) -> Bool {
+  any corners in polygons {
+    any corner in corners { corner.x == x }
+  }
+}
+
+spec fn has_corner_at_y(polygons: [List<Point>], y: Int) -> Bool {
+  any corners in polygons {
+    any corner in corners { corner.y == y }
+  }
+}
+
+// Says that the polygons are the drawn ones, corner for corner, moved left by `shift`.
+spec fn is_moved(polygons: [List<Point>], drawn: [List<Point>], shift: Int) -> Bool {
+  polygons.size == drawn.size and every i in 0..drawn.size {
+    polygons[i].size == drawn[i].size and every j in 0..drawn[i].size {
+      polygons[i][j].x == drawn[i][j].x - shift and polygons[i][j].y == drawn[i][j].y
+    }
+  }
+}
 
 // Makes a letter from one or more polygons, which may be drawn at any x.
 pub fn Letter.new(name: Char, drawn: [List<Point>]) -> Letter {
+  claim result.name == name
+  claim any shift: Int { is_moved(result.polygons, drawn, shift) }
+
   (left, right) = extent(drawn, corner => corner.x)
   (bottom, top) = extent(drawn, corner => corner.y)
   polygons = drawn.map(corners => corners.map(corner => Point { ..corner, x: corner.x - left }))
+  prove is_moved(polygons, drawn, left)
   edges = polygons.flat_map(corners => edges_around(corners))
   Letter { name, polygons, edges, width: right - left, bottom, top }
 }
