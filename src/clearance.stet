@@ -4,37 +4,108 @@ part proofs/clearance
 
 import ./letter { Edge, Letter, Point, PositiveLength }
 
+// Cuts two edges into the same number of equal parts, and picks a cut on each. Any two points with
+// rational coordinates can be picked that way.
+spec data Cuts { parts: Int, on_a: Int, on_b: Int }
+
+spec fn Cuts.are_valid(self) -> Bool { 0 <= @on_a <= @parts and 0 <= @on_b <= @parts }
+
+// These are how far the cut on b is from the cut on a. They're multiplied by `parts`, to keep them
+// whole.
+spec fn Cuts.dx(self, a: Edge, b: Edge, step: Int) -> Int {
+  cut(b.start.x, b.end.x, @on_b, @parts) + step * @parts - cut(a.start.x, a.end.x, @on_a, @parts)
+}
+
+spec fn Cuts.dy(self, a: Edge, b: Edge) -> Int {
+  cut(b.start.y, b.end.y, @on_b, @parts) - cut(a.start.y, a.end.y, @on_a, @parts)
+}
+
+spec fn cut(start: Int, end: Int, at: Int, parts: Int) -> Int { start * (parts - at) + end * at }
+
+spec fn is_at_least(dx: Int, dy: Int, length: Int) -> Bool { dx * dx + dy * dy >= length * length }
+
 // Says that no point on one letter's outline is closer than `minimum` to any point on the other's.
-pub spec fn letters_apart(first: Letter, second: Letter, step: Int, minimum: Int) -> Bool {
+spec fn letters_apart(first: Letter, second: Letter, step: Int, minimum: Int) -> Bool {
   every a in first.edges {
     every b in second.edges { edges_apart(a, b, step, minimum) }
   }
 }
 
-// However many equal parts the edges are cut into, every cut of one is far enough from every cut of
-// the other.
 spec fn edges_apart(a: Edge, b: Edge, step: Int, minimum: Int) -> Bool {
   opaque
-  every parts: Int, i: Int, j: Int {
-    if 0 <= i <= parts and 0 <= j <= parts { cuts_apart(a, b, step, minimum, parts, i, j) }
+  every cuts: Cuts {
+    if cuts.are_valid() {
+      is_at_least(cuts.dx(a, b, step), cuts.dy(a, b), minimum * cuts.parts)
+    }
   }
 }
 
-// All lengths here are multiplied by `parts`, to keep them whole.
-spec fn cuts_apart(a: Edge, b: Edge, step: Int, minimum: Int, parts: Int, i: Int, j: Int) -> Bool {
-  dx = cut(b.start.x, b.end.x, j, parts) + step * parts - cut(a.start.x, a.end.x, i, parts)
-  dy = cut(b.start.y, b.end.y, j, parts) - cut(a.start.y, a.end.y, i, parts)
-  dx * dx + dy * dy >= (minimum * parts) * (minimum * parts)
+// Says that the second letter can slide in from the far right to this step, and never be closer
+// than `minimum` on the way. So it isn't hooked into the first.
+spec fn can_slide_to(first: Letter, second: Letter, step: Int, minimum: Int) -> Bool {
+  every a in first.edges {
+    every b in second.edges { edge_can_slide_to(a, b, step, minimum) }
+  }
 }
 
-spec fn cut(start: Int, end: Int, at: Int, parts: Int) -> Int { start * (parts - at) + end * at }
+// A point of b that ends up to the left of a point of a was nearest to it when dx was 0.
+spec fn edge_can_slide_to(a: Edge, b: Edge, step: Int, minimum: Int) -> Bool {
+  opaque
+  every cuts: Cuts {
+    if cuts.are_valid() {
+      is_at_least(max(cuts.dx(a, b, step), 0), cuts.dy(a, b), minimum * cuts.parts)
+    }
+  }
+}
+
+// Says that the minimum also holds between points inside the letters, so that no part of one lies
+// within the other, or in one of its holes.
+spec fn insides_apart(first: Letter, second: Letter, step: Int, minimum: Int) -> Bool {
+  opaque
+  every p: Spot, q: Spot {
+    if p.parts == q.parts and p.is_inside(first) and q.is_inside(second) {
+      is_at_least(q.x + step * q.parts - p.x, q.y - p.y, minimum * p.parts)
+    }
+  }
+}
+
+// The point (x / parts, y / parts).
+spec data Spot { x: Int, y: Int, parts: Int }
+
+// Says that some of the outline is level with the point on each side of it.
+spec fn Spot.is_inside(self, letter: Letter) -> Bool {
+  @has_outline_toward(letter, -1) and @has_outline_toward(letter, 1)
+}
+
+spec data Cut { at: Int }
+
+spec fn Spot.has_outline_toward(self, letter: Letter, sign: Int) -> Bool {
+  any edge in letter.edges {
+    any on: Cut { @faces(edge, on, sign) }
+  }
+}
+
+spec fn Spot.faces(self, edge: Edge, on: Cut, sign: Int) -> Bool {
+  0 <= on.at <= @parts
+    and cut(edge.start.y, edge.end.y, on.at, @parts) == @y
+    and sign * (cut(edge.start.x, edge.end.x, on.at, @parts) - @x) >= 0
+}
+
+// Says that the letters are apart, with neither inside the other or hooked into it.
+pub spec fn is_clear_at(first: Letter, second: Letter, step: Int, minimum: Int) -> Bool {
+  letters_apart(first, second, step, minimum)
+    and insides_apart(first, second, step, minimum)
+    and can_slide_to(first, second, step, minimum)
+}
 
 // Slides the second letter in from the far right, and returns the last step before it comes too
 // close or reaches `stop`. So one letter never ends up inside the other.
 pub fn closest_step(first: Letter, second: Letter, minimum: PositiveLength, stop: Int) -> Int {
   claim result >= stop
   claim every step: Int {
-    if step >= result { letters_apart(first, second, step, minimum) }
+    if step >= result { is_clear_at(first, second, step, minimum) }
+  } by {
+    sliding_keeps_letters_apart(first, second, step, minimum)
   }
 
   var closest = stop
@@ -45,7 +116,7 @@ pub fn closest_step(first: Letter, second: Letter, minimum: PositiveLength, stop
 
 fn closest_to_edge(a: Edge, edges: [Edge], minimum: PositiveLength, stop: Int) -> Int {
   claim result >= stop
-  claim every b in edges { apart_from(a, b, result, minimum) }
+  claim every b in edges { slides_from(a, b, result, minimum) }
 
   var closest = stop
   for b in edges { closest = closest_for_edges(a, b, minimum, closest) }
@@ -57,9 +128,9 @@ fn closest_to_edge(a: Edge, edges: [Edge], minimum: PositiveLength, stop: Int) -
 // meet, which is square to one of them, or else from a corner to a corner.
 fn closest_for_edges(a: Edge, b: Edge, minimum: PositiveLength, stop: Int) -> Int {
   claim result >= stop
-  claim apart_from(a, b, result, minimum)
+  claim slides_from(a, b, result, minimum)
 
-  proof boxes_keep_edges_apart(a, b, stop, minimum)
+  proof boxes_let_edges_slide(a, b, stop, minimum)
   var closest = a.right() - b.left() + minimum
   if closest <= stop or a.bottom() - b.top() >= minimum or b.bottom() - a.top() >= minimum {
     return stop
@@ -99,7 +170,7 @@ fn between_corners(from: Point, to: Point, minimum: PositiveLength) -> Direction
 // Returns the least step at which all of b is `minimum` beyond all of a, measured along a
 // direction.
 fn step_along(a: Edge, b: Edge, minimum: PositiveLength, along: Direction) -> Int {
-  claim apart_from(a, b, result, minimum)
+  claim slides_from(a, b, result, minimum)
 
   // These three are all multiplied by the direction's length.
   a_ends = max(along.dot(a.start), along.dot(a.end))
@@ -107,7 +178,7 @@ fn step_along(a: Edge, b: Edge, minimum: PositiveLength, along: Direction) -> In
   lane = ceil_sqrt(i128(minimum * minimum) * (along.x * along.x + along.y * along.y))
 
   step = (a_ends + lane - b_begins).ceil_div(along.x)
-  proof lane_keeps_edges_apart(a, b, step, minimum, along.x, along.y, a_ends, lane)
+  proof lane_lets_edges_slide(a, b, step, minimum, along.x, along.y, a_ends, lane)
   step
 }
 

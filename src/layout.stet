@@ -1,5 +1,5 @@
 // Sets the wording on the board.
-import ./clearance { closest_step, letters_apart }
+import ./clearance { closest_step, is_clear_at }
 import ./evening { even_out }
 import ./gap { Gap }
 import ./letter { Length, Letter, PositiveLength }
@@ -19,10 +19,11 @@ pub type Layout {
 }
   claim @positions.size == @wording.slots.size
 
-  // No two letters are closer than the minimum, whether or not they're neighbors.
+  // No two letters are closer than the minimum, whether or not they're neighbors, and no part of
+  // one is inside another or hooked into it.
   claim every j in 0..@positions.size {
     every i in 0..j {
-      letters_apart(
+      is_clear_at(
         @wording.letter(i),
         @wording.letter(j),
         @positions[j] - @positions[i],
@@ -49,7 +50,7 @@ spec fn in_order(first: Letter, second: Letter, step: Int) -> Bool {
 
 spec fn is_safe_from(first: Letter, second: Letter, least: Int, minimum: Int) -> Bool {
   in_order(first, second, least) and every step: Int {
-    if step >= least { letters_apart(first, second, step, minimum) }
+    if step >= least { is_clear_at(first, second, step, minimum) }
   }
 }
 

@@ -45,6 +45,17 @@ test "letters that share no height keep their order, and are spaced by their box
   expect positions("I.’", 12) == [0, 6, 11]
 }
 
+test "a letter isn't put in a hole or behind a hook, even where it would keep its distance" {
+  ring = "0,0 10,0 10,10 0,10 / 1,1 9,1 9,9 1,9"
+  hook = "0,0 10,0 10,6 9,6 9,1 1,1 1,10 0,10"
+  outer = shapes.draw(each(ring, hook), 'O')
+
+  // The bar passes over the other letter, so the order alone would let the speck stand at 4.
+  inner = shapes.draw("0,4 1,4 1,5 0,5 / 0,20 9,20 9,21 0,21", 'i')
+  expect not are_too_close(outer, inner, 4, usual.minimum)
+  expect fit(spell(font_of([outer, inner]), "Oi"), usual, 20) fails TooWide { needed: 21 }
+}
+
 type Key = Int where 0 <= it <= 3
 
 test "the width that's asked for is the least that works, and keeps all letters apart" (

@@ -1,10 +1,10 @@
 // Why an empty straight lane between two edges keeps all of their points apart.
 part of clearance
 
-// Says that the edges are apart at the step `from`, and at every larger one.
-spec fn apart_from(a: Edge, b: Edge, from: Int, minimum: Int) -> Bool {
+// Says that b can slide to the step `from`, and to every larger one.
+spec fn slides_from(a: Edge, b: Edge, from: Int, minimum: Int) -> Bool {
   every step: Int {
-    if step >= from { edges_apart(a, b, step, minimum) }
+    if step >= from { edge_can_slide_to(a, b, step, minimum) }
   }
 }
 
@@ -21,24 +21,24 @@ spec fn is_wide_enough(lane: Int, x: Int, y: Int, minimum: Int) -> Bool {
   x * x + y * y > 0 and lane >= 0 and lane * lane >= minimum * minimum * (x * x + y * y)
 }
 
-proof fn boxes_keep_edges_apart(a: Edge, b: Edge, from: Int, minimum: Int) {
+proof fn boxes_let_edges_slide(a: Edge, b: Edge, from: Int, minimum: Int) {
   require minimum >= 0
   claim if from >= a.right() - b.left() + minimum
       or a.bottom() - b.top() >= minimum
       or b.bottom() - a.top() >= minimum {
-    apart_from(a, b, from, minimum)
+    slides_from(a, b, from, minimum)
   }
 
   if from >= a.right() - b.left() + minimum {
-    lane_keeps_edges_apart(a, b, from, minimum, 1, 0, a.right(), minimum)
+    lane_lets_edges_slide(a, b, from, minimum, 1, 0, a.right(), minimum)
   } else if a.bottom() - b.top() >= minimum {
-    lane_keeps_edges_apart(a, b, from, minimum, 0, -1, -a.bottom(), minimum)
+    lane_lets_edges_slide(a, b, from, minimum, 0, -1, -a.bottom(), minimum)
   } else if b.bottom() - a.top() >= minimum {
-    lane_keeps_edges_apart(a, b, from, minimum, 0, 1, a.top(), minimum)
+    lane_lets_edges_slide(a, b, from, minimum, 0, 1, a.top(), minimum)
   }
 }
 
-proof fn lane_keeps_edges_apart(
+proof fn lane_lets_edges_slide(
   a: Edge,
   b: Edge,
   from: Int,
@@ -49,10 +49,10 @@ proof fn lane_keeps_edges_apart(
   lane: Int,
 ) {
   require x >= 0, has_lane(a, b, from, x, y, side, lane), is_wide_enough(lane, x, y, minimum)
-  claim apart_from(a, b, from, minimum)
+  claim slides_from(a, b, from, minimum)
 
   prove every step: Int {
-    if step >= from { edges_apart(a, b, step, minimum) }
+    if step >= from { edge_can_slide_to(a, b, step, minimum) }
   } by {
     lane_at_one_step(a, b, step, minimum, x, y, side, lane)
   }
@@ -68,18 +68,20 @@ proof fn lane_at_one_step(
   side: Int,
   lane: Int,
 ) {
-  require has_lane(a, b, step, x, y, side, lane), is_wide_enough(lane, x, y, minimum)
-  claim edges_apart(a, b, step, minimum)
+  require x >= 0, has_lane(a, b, step, x, y, side, lane), is_wide_enough(lane, x, y, minimum)
+  claim edge_can_slide_to(a, b, step, minimum)
 
-  prove every parts: Int, i: Int, j: Int {
-    if 0 <= i <= parts and 0 <= j <= parts { cuts_apart(a, b, step, minimum, parts, i, j) }
+  prove every cuts: Cuts {
+    if cuts.are_valid() {
+      is_at_least(max(cuts.dx(a, b, step), 0), cuts.dy(a, b), minimum * cuts.parts)
+    }
   } by {
     // Each cut stays on its own edge's side of the lane.
-    cut_is_between_ends(a, x, y, i, parts, side)
-    cut_is_between_ends(b, -x, -y, j, parts, x * step - side - lane)
-    dx = cut(b.start.x, b.end.x, j, parts) + step * parts - cut(a.start.x, a.end.x, i, parts)
-    dy = cut(b.start.y, b.end.y, j, parts) - cut(a.start.y, a.end.y, i, parts)
-    crossing_is_long(dx, dy, x, y, lane * parts, minimum * parts)
+    cut_is_between_ends(a, x, y, cuts.on_a, cuts.parts, side)
+    cut_is_between_ends(b, -x, -y, cuts.on_b, cuts.parts, x * step - side - lane)
+    dx = max(cuts.dx(a, b, step), 0)
+    mul_monotonic(cuts.dx(a, b, step), dx, x)
+    crossing_is_long(dx, cuts.dy(a, b), x, y, lane * cuts.parts, minimum * cuts.parts)
   }
 }
 
@@ -103,4 +105,45 @@ proof fn crossing_is_long(dx: Int, dy: Int, x: Int, y: Int, lane: Int, minimum: 
   prove (dx * dx + dy * dy) * (x * x + y * y) == across * across + aside * aside
   product_grows(lane, lane, across, across)
   prove (dx * dx + dy * dy) * (x * x + y * y) >= minimum * minimum * (x * x + y * y)
+}
+
+proof fn sliding_keeps_letters_apart(first: Letter, second: Letter, step: Int, minimum: Int) {
+  claim if can_slide_to(first, second, step, minimum) { is_clear_at(first, second, step, minimum) }
+
+  if not can_slide_to(first, second, step, minimum) { return }
+  prove every a in first.edges {
+    every b in second.edges { edges_apart(a, b, step, minimum) }
+  } by {
+    prove edge_can_slide_to(a, b, step, minimum)
+    prove every cuts: Cuts {
+      if cuts.are_valid() {
+        is_at_least(cuts.dx(a, b, step), cuts.dy(a, b), minimum * cuts.parts)
+      }
+    } by {
+      farther_right(a, b, step, minimum, cuts, cuts.dx(a, b, step))
+    }
+  }
+
+  // The first letter's outline is to the right of p, and the second's is to the left of q.
+  prove every p: Spot, q: Spot, on_a: Cut, on_b: Cut {
+    every a in first.edges {
+      every b in second.edges {
+        if p.parts == q.parts and p.faces(a, on_a, 1) and q.faces(b, on_b, -1) {
+          is_at_least(q.x + step * q.parts - p.x, q.y - p.y, minimum * p.parts)
+        }
+      }
+    }
+  } by {
+    cuts = Cuts { parts: p.parts, on_a: on_a.at, on_b: on_b.at }
+    farther_right(a, b, step, minimum, cuts, q.x + step * q.parts - p.x)
+  }
+}
+
+proof fn farther_right(a: Edge, b: Edge, step: Int, minimum: Int, cuts: Cuts, dx: Int) {
+  require edge_can_slide_to(a, b, step, minimum), cuts.are_valid(), dx >= cuts.dx(a, b, step)
+  claim is_at_least(dx, cuts.dy(a, b), minimum * cuts.parts)
+
+  nearest = max(cuts.dx(a, b, step), 0)
+  prove is_at_least(nearest, cuts.dy(a, b), minimum * cuts.parts)
+  product_grows(nearest, nearest, dx, dx)
 }
