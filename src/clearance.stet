@@ -93,6 +93,7 @@ spec fn Spot.faces(self, edge: Edge, on: Cut, sign: Int) -> Bool {
 
 // Says that the letters are apart, with neither inside the other or hooked into it.
 pub spec fn is_clear_at(first: Letter, second: Letter, step: Int, minimum: Int) -> Bool {
+  opaque
   letters_apart(first, second, step, minimum)
     and insides_apart(first, second, step, minimum)
     and can_slide_to(first, second, step, minimum)

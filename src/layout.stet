@@ -1,4 +1,6 @@
 // Sets the wording on the board.
+part proofs/layout
+
 import ./clearance { closest_step, is_clear_at }
 import ./evening { even_out }
 import ./gap { Gap }
@@ -44,14 +46,48 @@ pub type Layout {
     @rules.margin <= @positions[i] <= @board_width - @rules.margin - @wording.letter(i).width
   }
 
-spec fn in_order(first: Letter, second: Letter, step: Int) -> Bool {
-  step > 0 and step + second.width > first.width
+  // No word space is squeezed: with the spaces taken out, the letters would still be clear of each
+  // other and in order.
+  claim keeps_spaces(@wording, @rules, @positions)
+
+  // The line runs from margin to margin.
+  claim if @positions.size > 1 {
+    @positions[0] == @rules.margin
+      and right_end(@wording, @positions) == @board_width - @rules.margin
+  }
+
+  // A single letter is centered, rounding to the left.
+  claim if @positions.size == 1 {
+    0 <= (@board_width - right_end(@wording, @positions)) - @positions[0] <= 1
+  }
+
+spec fn right_end(wording: Wording, positions: [Int]) -> Int {
+  (positions.last() else 0) + wording.last_letter().width
 }
 
-spec fn is_safe_from(first: Letter, second: Letter, least: Int, minimum: Int) -> Bool {
-  in_order(first, second, least) and every step: Int {
-    if step >= least { is_clear_at(first, second, step, minimum) }
+spec fn keeps_spaces(wording: Wording, rules: Rules, positions: [Int]) -> Bool {
+  positions.size == wording.slots.size and every j in 0..positions.size {
+    every i in 0..j {
+      may_follow(
+        wording.letter(i),
+        wording.letter(j),
+        positions[j] - positions[i] - room_for_spaces(wording, rules, i, j),
+        rules.minimum,
+      )
+    }
   }
+}
+
+spec fn room_for_spaces(wording: Wording, rules: Rules, earlier: Int, later: Int) -> Int {
+  (wording.slots[later].spaces - wording.slots[earlier].spaces) * rules.word_space
+}
+
+spec fn may_follow(first: Letter, second: Letter, step: Int, minimum: Int) -> Bool {
+  in_order(first, second, step) and is_clear_at(first, second, step, minimum)
+}
+
+spec fn in_order(first: Letter, second: Letter, step: Int) -> Bool {
+  step > 0 and step + second.width > first.width
 }
 
 pub fn fit(wording: Wording, rules: Rules, board_width: Int) -> Layout {
@@ -79,6 +115,7 @@ pub fn fit(wording: Wording, rules: Rules, board_width: Int) -> Layout {
   }
 
   positions = offsets.map(offset => rules.margin + offset)
+  proof allowed_is_safe(wording, rules, row, positions)
   Layout { wording, rules, board_width, positions, gaps }
 }
 
@@ -87,18 +124,13 @@ fn needed_width(wording: Wording, rules: Rules, row: Clearances) -> Int {
 }
 
 pub fn word_space(wording: Wording, rules: Rules, earlier: Int, later: Int) -> Int {
-  claim result >= 0
+  claim result >= 0 and result == room_for_spaces(wording, rules, earlier, later)
 
   wording.spaces_between(earlier, later) * rules.word_space
 }
 
 fn clearances(wording: Wording, rules: Rules) -> Clearances {
-  claim result.behind.size == wording.slots.size
-  claim every j in 0..wording.slots.size {
-    every i in 0..j {
-      is_safe_from(wording.letter(i), wording.letter(j), result.behind[j][i], rules.minimum)
-    }
-  }
+  claim are_safe(result, wording, rules)
 
   Wording { shapes, slots } = wording
   by_shape = shapes.map(first => shapes.map(second => least_step(first, second, rules.minimum)))
