@@ -1,3 +1,6 @@
+import random
+import ./jobs { random_job }
+import ./model
 import ./shapes { Scribble, are_too_close, font_of, small_font }
 import ./wording { spell }
 
@@ -89,4 +92,15 @@ test "the width that's asked for is the least that works, and keeps all letters 
 test "a pair's gap is reused only for the same letters in the same order" {
   gaps = fit(spell(small_font(), "CICCI"), usual, 99).gaps
   expect gaps.map(measured => "{measured.area(12)}").join(" ") == "44 100 44 44"
+}
+
+test "the width that's asked for is the one found by sliding each letter in by hand" (seed: u64) {
+  var rng = random.new(seed)
+  for _ in 0..5 {
+    job = random_job(edit rng, reach: 12)
+    (spelled, line) = (spell(job.font(), job.text), model.line(job))
+    least = line.least_width()
+    expect fit(spelled, job.rules, least - 1) fails TooWide { needed } and needed == least
+    expect line.is_clear(fit(spelled, job.rules, least).positions)
+  }
 }

@@ -1,0 +1,137 @@
+// A slow, plain version of the spacing rules, for the other tests to compare with. It shares only
+// letters and fractions with the program, and should stay that way.
+import ./fraction { Fraction, ratio, whole }
+import ./jobs { Job }
+import ./letter { Edge, Letter }
+import ./shapes { are_too_close }
+
+// A job's letters in order, with the room for word spaces before each. `closest[j][i]` is the least
+// step from letter i to a later letter j, before any word space is added.
+pub data Line { letters: List<Letter>, spaces: List<Int>, closest: List<List<Int>>, margin: Int }
+
+pub fn line(job: Job) -> Line {
+  var letters = List<Letter>(), spaces = List<Int>(), space = 0
+  for name in job.text.chars {
+    if name == ' ' {
+      space += job.rules.word_space
+    } else {
+      spaces.push(if letters.is_empty() { 0 } else { space })
+      letters.push(Letter(name, job.drawings[name]))
+      space = 0
+    }
+  }
+
+  closest = List.filled_by(letters.size, j => {
+    List.filled_by(j, i => slide(letters[i], letters[j], job.rules.minimum))
+  })
+
+  Line { letters, spaces, closest, margin: job.rules.margin }
+}
+
+// Slides the second letter left a unit at a time, until the next unit would break a rule.
+fn slide(first: Letter, second: Letter, minimum: Int) -> Int {
+  var step = first.width + minimum
+  loop {
+    next = step - 1
+    is_in_order = next >= 1 and next + second.width >= first.width + 1
+    if not is_in_order or are_too_close(first, second, next, minimum) { return step }
+    step = next
+  }
+}
+
+// Returns true if these first letters of the line keep their distance, order and word spaces.
+pub fn Line.is_clear(self, positions: [Int]) -> Bool {
+  every j in 0..positions.size {
+    every i in 0..j {
+      positions[j] - positions[i] - @spaces[i + 1..j + 1].sum() >= @closest[j][i]
+    }
+  }
+}
+
+// Sets each letter a step after the last, and then nudges it right until it's clear.
+fn Line.set(self, steps: [Int]) -> List<Int> {
+  var positions: List<Int> = [@margin]
+  for gap, step in steps {
+    positions.push(positions[gap] + step)
+    while not @is_clear(positions) { positions[gap + 1] += 1 }
+  }
+
+  positions
+}
+
+fn Line.width_with(self, steps: [Int]) -> Int {
+  @set(steps)[steps.size] + @letters[steps.size].width + @margin
+}
+
+pub fn Line.least_width(self) -> Int { @width_with(List.filled(@letters.size - 1, 0)) }
+
+// Between two cuts the width is linear, so two samples inside give its value at both ends.
+pub fn area(a: Letter, b: Letter, step: Int, depth: Int) -> Fraction? {
+  var cuts = cuts_of(a) + cuts_of(b)
+  cuts.sort_with((y, z) => y.is_below(z))
+  cuts.dedup()
+
+  var cells = List<(Fraction, Fraction, Fraction)>()
+  for i in 1..cuts.size {
+    height = cuts[i].sub(cuts[i - 1])
+    third = height.div(whole(3))
+    low = width_at(a, b, step, cuts[i - 1].add(third)) else continue
+    high = width_at(a, b, step, cuts[i].sub(third)) else continue
+    cells.push((height, low.add(low).sub(high), high.add(high).sub(low)))
+  }
+
+  var narrowest = (try cells.first()).1
+  for (_, low, high) in cells { narrowest = narrowest.min(low).min(high) }
+
+  limit = narrowest.add(whole(depth))
+  var total = whole(0)
+  for (height, low, high) in cells {
+    mean = if low == high {
+      low.min(limit)
+    } else {
+      integral(high, limit).sub(integral(low, limit)).div(high.sub(low))
+    }
+
+    total = total.add(height.mul(mean))
+  }
+
+  total
+}
+
+// An antiderivative of min(width, limit).
+fn integral(width: Fraction, limit: Fraction) -> Fraction {
+  excess = width.sub(limit).max(whole(0))
+  width.mul(width).sub(excess.mul(excess)).div(whole(2))
+}
+
+// Returns the height of every corner, and of every point where two edges would cross if extended.
+fn cuts_of(letter: Letter) -> List<Fraction> {
+  var cuts = letter.edges.map(edge => whole(edge.start.y))
+  for e in letter.edges {
+    for f in letter.edges {
+      (ex, ey) = (e.end.x - e.start.x, e.end.y - e.start.y)
+      (fx, fy) = (f.end.x - f.start.x, f.end.y - f.start.y)
+      if ex * fy == ey * fx { continue }
+      along = ratio((f.start.x - e.start.x) * fy - (f.start.y - e.start.y) * fx, ex * fy - ey * fx)
+      cuts.push(whole(e.start.y).add(along.mul(whole(ey))))
+    }
+  }
+
+  cuts
+}
+
+fn width_at(a: Letter, b: Letter, step: Int, y: Fraction) -> Fraction? {
+  (try crossings(b, y).first()).add(whole(step)).sub(try crossings(a, y).last())
+}
+
+// Returns each x at which the outline crosses the height y, from left to right.
+fn crossings(letter: Letter, y: Fraction) -> List<Fraction> {
+  var xs = List<Fraction>()
+  for Edge { start, end } in letter.edges {
+    if whole(start.y).is_below(y) == whole(end.y).is_below(y) { continue }
+    xs.push(y.sub(whole(start.y)).mul(ratio(end.x - start.x, end.y - start.y)).add(whole(start.x)))
+  }
+
+  xs.sort_with((x, z) => x.is_below(z))
+  xs
+}
