@@ -65,6 +65,49 @@ fn Line.width_with(self, steps: [Int]) -> Int {
 
 pub fn Line.least_width(self) -> Int { @width_with(List.filled(@letters.size - 1, 0)) }
 
+// Hands out the spare room a unit at a time, to the narrowest gap that can take one.
+pub fn Line.even_positions(self, board_width: Int, depth: Int) -> List<Int> {
+  if @letters.size == 1 { return [(board_width - @letters[0].width) / 2] }
+
+  var steps = List.filled_by(@letters.size - 1, gap => @closest[gap + 1][gap] + @spaces[gap + 1])
+  var widths = List.filled_by(steps.size, gap => @width_to_even(gap, steps[gap], depth))
+  var growing = List.filled_by(steps.size, gap => gap)
+  while not growing.is_empty() {
+    var narrowest = growing[0]
+    for gap in growing {
+      if widths[gap].is_below(widths[narrowest]) { narrowest = gap }
+    }
+
+    steps[narrowest] += 1
+    widths[narrowest] = widths[narrowest].add(whole(1))
+    if @width_with(steps) > board_width {
+      steps[narrowest] -= 1
+      growing.retain(gap => gap != narrowest)
+    }
+  }
+
+  @set(steps)
+}
+
+fn Line.width_to_even(self, gap: Int, step: Int, depth: Int) -> Fraction {
+  mean_gap(@letters[gap], @letters[gap + 1], step, depth).sub(whole(@spaces[gap + 1]))
+}
+
+pub fn mean_gap(a: Letter, b: Letter, step: Int, depth: Int) -> Fraction {
+  (area(a, b, step, depth) else return whole(step - a.width)).div(whole(shared_height(a, b)))
+}
+
+pub fn shared_height(a: Letter, b: Letter) -> Int {
+  heights = (a.edges + b.edges).map(edge => edge.start.y).sorted()
+  var total = 0
+  for i in 1..heights.size {
+    middle = ratio(heights[i - 1] + heights[i], 2)
+    if width_at(a, b, 0, middle) is not none { total += heights[i] - heights[i - 1] }
+  }
+
+  total
+}
+
 // Between two cuts the width is linear, so two samples inside give its value at both ends.
 pub fn area(a: Letter, b: Letter, step: Int, depth: Int) -> Fraction? {
   var cuts = cuts_of(a) + cuts_of(b)
