@@ -1,5 +1,10 @@
 // These tests run the real main on a simulated machine.
+import random
 import server/scenarios { CommandResult, check_all_or_nothing, read_file, run_command, write_file }
+import ./fraction { whole }
+import ./jobs { Job, random_job }
+import ./letter { Point }
+import ./model
 
 const half_mm_font = """
   \{"mm_per_unit": 0.5, "letters": \{
@@ -128,5 +133,125 @@ test "wording may begin with a hyphen after --" with scenarios {
   with_tool(() => {
     expect run_command("--width 99 -o sign.svg -- font.json -A")
       == refusal(2, `the font has no "-"`)
+  })
+}
+
+data Unit { millimeters: Text, millionths: Int }
+
+const units: List<Unit> = [
+  Unit { millimeters: "1", millionths: 1_000_000 },
+  Unit { millimeters: "25.4", millionths: 25_400_000 },
+  Unit { millimeters: "0.000007", millionths: 7 },
+  Unit { millimeters: "1000", millionths: 1_000_000_000 },
+]
+
+fn Job.run(self, unit: Unit, board_width: Int) -> CommandResult {
+  letters = @drawings.map((name, polygons) => {
+    drawn = polygons.map(corners => corners.map(corner => "[{corner.x},{corner.y}]").join(","))
+    "\"{name}\": [[{drawn.join("],[")}]]"
+  })
+
+  write_file(
+    "job.json",
+    "\{\"mm_per_unit\": {unit.millimeters}, \"letters\": \{{letters.join(",")}}}",
+  )
+  Rules { margin, minimum, depth, word_space } = @rules
+  lengths = "--margin {margin} --minimum {minimum} --depth {depth} --space {word_space}"
+  sign("job.json '{@text}' --width {board_width} {lengths}")
+}
+
+fn number(text: Str) -> Int { text.to_int() else panic("expected a whole number") }
+
+// Checks every cell of the table against the model, and returns where it says the letters are.
+fn check_table(printed: Str, job: Job) -> List<Int> {
+  (letters, spaces) = model.letters_and_spaces(job)
+  rows = printed.lines()[3..].map(row => row.words().map(cell => "{cell}"))
+  expect rows.size == letters.size
+
+  lefts = rows.map(row => number(row[1]))
+  for at, letter in letters {
+    var cells: List<Text> = ["{letter.name}", "{lefts[at]}", "{lefts[at] + letter.width}"]
+    if at > 0 {
+      (before, step, depth) = (letters[at - 1], lefts[at] - lefts[at - 1], job.rules.depth)
+      area = model.area(before, letter, step, depth) else whole(0)
+      mean = model.mean_gap(before, letter, step, depth)
+      cells.append(["{spaces[at]}", "{model.shared_height(before, letter)}"])
+      cells.append([mean.to_hundredths(), area.to_hundredths(), "{area}"])
+    }
+
+    expect rows[at] == cells
+  }
+
+  lefts
+}
+
+fn attribute(element: Str, name: Str) -> Text {
+  rest = element.cut_text(" {name}=\"").1 else panic("expected an attribute")
+  rest.cut('"').0
+}
+
+fn millionths_of_a_millimeter(length: Str) -> i128 {
+  (before, after) = (length.strip_suffix("mm") else panic("expected millimeters")).cut('.')
+  i128(number(before)) * 1_000_000 + number((after else "").pad_end(6, '0'))
+}
+
+// Reads path data such as "M1,2 L3,4 L5,6 Z", in which every polygon has to be closed.
+fn read_polygons(path: Str) -> List<List<Point>> {
+  var polygons = List<List<Point>>(), corners = List<Point>()
+  for word in path.words() {
+    if word == "Z" {
+      polygons.push(replace(edit corners, []))
+    } else {
+      expect word[..1] == if corners.is_empty() { "M" } else { "L" }
+      (x, some(y)) = word[1..].cut(',') else panic("expected x,y")
+      corners.push(Point { x: number(x), y: number(y) })
+    }
+  }
+
+  expect corners.is_empty()
+  polygons
+}
+
+// Checks that the SVG shows the job's own drawings with their left edges at `lefts`, at full size.
+fn check_drawing(svg: Str, job: Job, unit: Unit, board_width: Int, lefts: [Int]) {
+  names = job.text.char_list().filter(name => name != ' ')
+  heights =
+    names.flat_map(name => job.drawings[name].flat_map(corners => corners.map(p => p.y))).sorted()
+  page_top = heights[heights.size - 1] + job.rules.margin
+  page_height = page_top - heights[0] + job.rules.margin
+
+  elements = svg.split_text("<path").list()
+  expect attribute(elements[0], "viewBox") == "0 0 {board_width} {page_height}"
+  for (side, length) in [("width", board_width), ("height", page_height)] {
+    expect millionths_of_a_millimeter(attribute(elements[0], side))
+      == i128(length) * unit.millionths
+  }
+
+  expect elements.size == names.size + 1
+  for at, name in names {
+    drawn = job.drawings[name]
+    shift = lefts[at] - drawn.flat_map(corners => corners.map(p => p.x)).sorted()[0]
+    expect attribute(elements[at + 1], "aria-label") == "{name}".replace("<", "&lt;")
+    expect read_polygons(attribute(elements[at + 1], "d"))
+      == drawn.map(corners => corners.map(p => Point { x: p.x + shift, y: page_top - p.y }))
+  }
+}
+
+test "a random job's refusal, table and layout all agree with the model" (seed: u64)
+    with scenarios {
+  with_tool(() => {
+    var rng = random.new(seed)
+    job = random_job(edit rng, reach: 12)
+    (line, unit) = (model.line(job), units[rng.below(units.size)])
+    least = line.least_width()
+    if least > 1 {
+      expect job.run(unit, least - 1)
+        == refusal(1, "the wording needs a width of {least}, but the board's is {least - 1}")
+    }
+
+    board_width = least + max(rng.between(-10, 50), 0)
+    lefts = check_table(job.run(unit, board_width).stdout, job)
+    expect lefts == line.even_positions(board_width, job.rules.depth)
+    check_drawing(read_file("sign.svg") else "", job, unit, board_width, lefts)
   })
 }

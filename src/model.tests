@@ -9,7 +9,7 @@ import ./shapes { are_too_close }
 // step from letter i to a later letter j, before any word space is added.
 pub data Line { letters: List<Letter>, spaces: List<Int>, closest: List<List<Int>>, margin: Int }
 
-pub fn line(job: Job) -> Line {
+pub fn letters_and_spaces(job: Job) -> (List<Letter>, List<Int>) {
   var letters = List<Letter>(), spaces = List<Int>(), space = 0
   for name in job.text.chars {
     if name == ' ' {
@@ -21,6 +21,11 @@ pub fn line(job: Job) -> Line {
     }
   }
 
+  (letters, spaces)
+}
+
+pub fn line(job: Job) -> Line {
+  (letters, spaces) = letters_and_spaces(job)
   closest = List.filled_by(letters.size, j => {
     List.filled_by(j, i => slide(letters[i], letters[j], job.rules.minimum))
   })
