@@ -1,4 +1,4 @@
-import ./letter { Letter }
+import ./letter { Letter, Point, max_length }
 import ./model
 import ./profile { profile }
 import ./shapes { Scribble }
@@ -39,4 +39,30 @@ test "areas match a model that scans across the raw edges" (
 ) {
   (a, b, shallow) = (first.letter(), second.letter(), depth % 12)
   expect area(a, b, step, shallow) == model.area(a, b, step, shallow)
+}
+
+type Far = Int where -max_length <= it <= max_length
+
+fn far_letter(corners: [(Far, Far)]) -> Letter {
+  Letter('?', [corners.map(((x, y)) => Point { x, y })])
+}
+
+test "areas match the model at any size" (
+  first: [(Far, Far); 5],
+  second: [(Far, Far); 4],
+  step: u32,
+  depth: Length,
+) {
+  (a, b) = (far_letter(first), far_letter(second))
+  expect area(a, b, step, depth) == model.area(a, b, step, depth)
+}
+
+test "a sliver as tall as the limits allow is measured exactly" {
+  // The gap is 0 wide at the foot and 1 at the top, and the letters share an odd height.
+  n = max_length
+  leaning = far_letter([(-n, 1 - n), (n, 1 - n), (n - 1, n)])
+  upright = far_letter([(-n, -n), (n, 0), (-n, n)])
+  expect area(leaning, upright, step: 2 * n, depth: 1) == ratio(199_999_999, 2)
+  expect area(leaning, upright, step: 50_000_000_000_000, depth: n).map(exact => "{exact}")
+    == "19999919900000599999999/2"
 }

@@ -3,8 +3,9 @@ import random
 import server/scenarios { CommandResult, check_all_or_nothing, read_file, run_command, write_file }
 import ./fraction { whole }
 import ./jobs { Job, random_job }
-import ./letter { Point }
+import ./letter { Point, max_length }
 import ./model
+import ./shapes { are_too_close }
 
 const half_mm_font = """
   \{"mm_per_unit": 0.5, "letters": \{
@@ -254,4 +255,48 @@ test "a random job's refusal, table and layout all agree with the model" (seed: 
     expect lefts == line.even_positions(board_width, job.rules.depth)
     check_drawing(read_file("sign.svg") else "", job, unit, board_width, lefts)
   })
+}
+
+// These jobs are too large for the model to slide a unit at a time, so it starts from the table.
+fn check_large_job(job: Job, unit: Unit, spare: Int) {
+  needed = number(job.run(unit, 1).stderr.words().list()[7].trim_suffix(","))
+  expect job.run(unit, needed - 1).exit_code == 1
+
+  board_width = min(needed + spare, widest_board)
+  lefts = check_table(job.run(unit, board_width).stdout, job)
+  check_drawing(read_file("sign.svg") else "", job, unit, board_width, lefts)
+
+  (letters, spaces) = model.letters_and_spaces(job)
+  for j in 0..letters.size {
+    for i in 0..j {
+      step = lefts[j] - lefts[i] - spaces[i + 1..j + 1].sum()
+      expect not are_too_close(letters[i], letters[j], step, job.rules.minimum)
+    }
+  }
+}
+
+const widest_board = 50_000_000_000_000
+
+test "the table and the layout are exact for random jobs of the largest size" (seed: u64)
+    with scenarios {
+  with_tool(() => {
+    var rng = random.new(seed)
+    job = random_job(edit rng, reach: max_length)
+    spare = [0, rng.below(10 * max_length), widest_board][rng.below(3)]
+    check_large_job(job, units[rng.below(units.size)], spare)
+  })
+}
+
+test "the table and the layout are exact when every length is at its limit" with scenarios {
+  n = max_length
+  a: List<Point> = [Point { x: -n, y: -n }, Point { x: n, y: 1 - n }, Point { x: 1, y: n }]
+  v: List<Point> = [Point { x: -n, y: n }, Point { x: n, y: n }, Point { x: 0, y: -n }]
+  job = Job {
+    drawings: Map.of_pairs([('A', [a]), ('V', [v])]),
+    text: "AV AAVV",
+    rules: Rules { margin: n, minimum: n, depth: n, word_space: n },
+  }
+
+  (unit, spare) = (units[each(0..units.size)], each(0, 1, widest_board))
+  with_tool(() => check_large_job(job, unit, spare))
 }

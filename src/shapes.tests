@@ -45,6 +45,9 @@ fn points(corners: [Corner]) -> List<Point> {
 
 // The textbook test of two outlines' distance, which shares nothing with the clearance module.
 pub fn are_too_close(first: Letter, second: Letter, step: Int, minimum: Int) -> Bool {
+  // Letters at opposite ends of the widest board would overflow the products below.
+  if step >= first.width + minimum { return false }
+
   first.edges.any(e => second.edges.any(f => {
     p = Point { ..f.start, x: f.start.x + step }
     q = Point { ..f.end, x: f.end.x + step }
