@@ -1,6 +1,6 @@
 // Finds how near two letters can stand before some part of them is closer than the minimum. A step
 // is the distance between the letters' left edges.
-part proofs/clearance
+part proofs/clearance, proofs/closest
 
 import ./letter { Edge, Letter, Point, PositiveLength }
 
@@ -109,6 +109,11 @@ pub fn closest_step(first: Letter, second: Letter, minimum: PositiveLength, stop
     sliding_keeps_letters_apart(first, second, step, minimum)
   }
 
+  // No room is wasted.
+  claim every step: Int {
+    if step >= stop and is_clear_at(first, second, step, minimum) { step >= result }
+  }
+
   var closest = stop
   for a in first.edges { closest = closest_to_edge(a, second.edges, minimum, closest) }
 
@@ -118,6 +123,7 @@ pub fn closest_step(first: Letter, second: Letter, minimum: PositiveLength, stop
 fn closest_to_edge(a: Edge, edges: [Edge], minimum: PositiveLength, stop: Int) -> Int {
   claim result >= stop
   claim every b in edges { slides_from(a, b, result, minimum) }
+  claim result == stop or any b in edges { is_stopped_at(a, b, result, minimum) }
 
   var closest = stop
   for b in edges { closest = closest_for_edges(a, b, minimum, closest) }
@@ -130,6 +136,7 @@ fn closest_to_edge(a: Edge, edges: [Edge], minimum: PositiveLength, stop: Int) -
 fn closest_for_edges(a: Edge, b: Edge, minimum: PositiveLength, stop: Int) -> Int {
   claim result >= stop
   claim slides_from(a, b, result, minimum)
+  claim result == stop or is_stopped_at(a, b, result, minimum)
 
   proof boxes_let_edges_slide(a, b, stop, minimum)
   var closest = a.right() - b.left() + minimum
@@ -146,10 +153,16 @@ fn closest_for_edges(a: Edge, b: Edge, minimum: PositiveLength, stop: Int) -> In
     between_corners(a.end, b.end, minimum),
   ]
 
-  for direction in directions {
+  for at, direction in directions {
+    invariant slides_from(a, b, closest, minimum)
+    invariant every k in 0..at {
+      if directions[k] is some(along) { no_lane_before(a, b, closest, minimum, along.vector()) }
+    }
+
     if direction is some(along) { closest = min(closest, step_along(a, b, minimum, along)) }
   }
 
+  proof stopped_if_no_lane(a, b, closest, minimum)
   max(closest, stop)
 }
 
@@ -157,6 +170,9 @@ fn closest_for_edges(a: Edge, b: Edge, minimum: PositiveLength, stop: Int) -> In
 data Direction { x: Int, y: Int } where x > 0
 
 fn square_to(edge: Edge) -> Direction? {
+  claim (result is none) == (edge.start.y == edge.end.y)
+  claim if result is some(along) { along.vector() == way(edge.start, edge.end, 0).square() }
+
   (run, rise) = (edge.end.x - edge.start.x, edge.end.y - edge.start.y)
   if rise == 0 { none } else { Direction { x: rise.abs(), y: -run * rise.sign() } }
 }
@@ -164,6 +180,9 @@ fn square_to(edge: Edge) -> Direction? {
 // Returns the direction between two corners when they're as close as whole steps allow, or none if
 // one passes over the other.
 fn between_corners(from: Point, to: Point, minimum: PositiveLength) -> Direction? {
+  claim (result is not none) == (-minimum < to.y - from.y < minimum)
+  claim if result is some(along) { along.vector() == rim(way(from, to, 0), minimum) }
+
   y = to.y - from.y
   if y.abs() >= minimum { none } else { Direction { x: ceil_sqrt(minimum * minimum - y * y), y } }
 }
@@ -172,6 +191,7 @@ fn between_corners(from: Point, to: Point, minimum: PositiveLength) -> Direction
 // direction.
 fn step_along(a: Edge, b: Edge, minimum: PositiveLength, along: Direction) -> Int {
   claim slides_from(a, b, result, minimum)
+  claim no_lane_before(a, b, result, minimum, along.vector())
 
   // These three are all multiplied by the direction's length.
   a_ends = max(along.dot(a.start), along.dot(a.end))
@@ -180,6 +200,7 @@ fn step_along(a: Edge, b: Edge, minimum: PositiveLength, along: Direction) -> In
 
   step = (a_ends + lane - b_begins).ceil_div(along.x)
   proof lane_lets_edges_slide(a, b, step, minimum, along.x, along.y, a_ends, lane)
+  proof lane_needs_its_width(a, b, step, minimum, along.vector(), a_ends + lane - b_begins)
   step
 }
 
@@ -188,6 +209,7 @@ fn Direction.dot(self, point: Point) -> Int { @x * point.x + @y * point.y }
 fn ceil_sqrt(square: i128) -> Int {
   require square <= i128(Int.max_value()) * Int.max_value()
   claim result >= 0 and result * result >= square
+  claim result == root(square)
 
   var low = 0, high = Int.max_value()
   while low < high {
@@ -195,5 +217,7 @@ fn ceil_sqrt(square: i128) -> Int {
     if i128(middle) * middle >= square { high = middle } else { low = middle + 1 }
   }
 
+  proof root_is_least(square, high)
+  proof product_grows(root(square), root(square), high - 1, high - 1)
   high
 }

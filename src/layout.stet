@@ -42,9 +42,7 @@ pub type Layout {
   }
 
   // Every letter is inside the margins.
-  claim every i in 0..@positions.size {
-    @rules.margin <= @positions[i] <= @board_width - @rules.margin - @wording.letter(i).width
-  }
+  claim keeps_margins(@wording, @rules, @board_width, @positions)
 
   // No word space is squeezed: with the spaces taken out, the letters would still be clear of each
   // other and in order.
@@ -63,6 +61,17 @@ pub type Layout {
 
 spec fn right_end(wording: Wording, positions: [Int]) -> Int {
   (positions.last() else 0) + wording.last_letter().width
+}
+
+// Says that these positions would do for the wording, evenly spaced or not.
+spec fn would_fit(wording: Wording, rules: Rules, board_width: Int, positions: [Int]) -> Bool {
+  keeps_margins(wording, rules, board_width, positions) and keeps_spaces(wording, rules, positions)
+}
+
+spec fn keeps_margins(wording: Wording, rules: Rules, board_width: Int, positions: [Int]) -> Bool {
+  positions.size == wording.slots.size and every i in 0..positions.size {
+    rules.margin <= positions[i] <= board_width - rules.margin - wording.letter(i).width
+  }
 }
 
 spec fn keeps_spaces(wording: Wording, rules: Rules, positions: [Int]) -> Bool {
@@ -93,6 +102,14 @@ spec fn in_order(first: Letter, second: Letter, step: Int) -> Bool {
 pub fn fit(wording: Wording, rules: Rules, board_width: Int) -> Layout {
   spec least = needed_width(wording, rules, clearances(wording, rules))
   claim if board_width < least { fails TooWide { needed } and needed == least } else { succeeds }
+
+  // There's no way to fit the letters on a narrower board than a refusal asks for.
+  claim if fails TooWide { needed } {
+    every other_width: Int, other: List<Int> {
+      if would_fit(wording, rules, other_width, other) { other_width >= needed > board_width }
+    }
+  }
+
   claim if succeeds {
     identical(result.wording, wording)
       and result.rules == rules
@@ -100,6 +117,7 @@ pub fn fit(wording: Wording, rules: Rules, board_width: Int) -> Layout {
   }
 
   row = clearances(wording, rules)
+  proof what_fits_is_allowed(wording, rules, row)
   needed = needed_width(wording, rules, row)
   if board_width < needed { fail TooWide { needed } }
 
@@ -130,7 +148,7 @@ pub fn word_space(wording: Wording, rules: Rules, earlier: Int, later: Int) -> I
 }
 
 fn clearances(wording: Wording, rules: Rules) -> Clearances {
-  claim are_safe(result, wording, rules)
+  claim are_safe(result, wording, rules) and are_tight(result, wording, rules)
 
   Wording { shapes, slots } = wording
   by_shape = shapes.map(first => shapes.map(second => least_step(first, second, rules.minimum)))
@@ -144,6 +162,7 @@ fn clearances(wording: Wording, rules: Rules) -> Clearances {
 // The minimum alone wouldn't keep the order, since a full stop can slide right under a quote.
 fn least_step(first: Letter, second: Letter, minimum: PositiveLength) -> Int {
   claim is_safe_from(first, second, result, minimum)
+    and is_barred_below(first, second, result, minimum)
 
   closest_step(first, second, minimum, stop: max(first.width - second.width, 0) + 1)
 }

@@ -1,4 +1,4 @@
-// Why a row that keeps its clearances keeps the rules about real letters.
+// Why a row keeps its clearances just when it keeps the rules about real letters.
 part of layout
 
 // Says that the second letter may follow the first at the step `least`, and at every larger one.
@@ -30,5 +30,31 @@ proof fn allowed_is_safe(wording: Wording, rules: Rules, row: Clearances, positi
     every i in 0..j {
       may_follow(wording.letter(i), wording.letter(j), positions[j] - positions[i], rules.minimum)
     }
+  }
+}
+
+spec fn is_barred_below(first: Letter, second: Letter, least: Int, minimum: Int) -> Bool {
+  every step: Int {
+    if may_follow(first, second, step, minimum) { step >= least }
+  }
+}
+
+spec fn are_tight(row: Clearances, wording: Wording, rules: Rules) -> Bool {
+  row.behind.size == wording.slots.size and every j in 0..wording.slots.size {
+    every i in 0..j {
+      is_barred_below(
+        wording.letter(i),
+        wording.letter(j),
+        row.behind[j][i] - room_for_spaces(wording, rules, i, j),
+        rules.minimum,
+      )
+    }
+  }
+}
+
+proof fn what_fits_is_allowed(wording: Wording, rules: Rules, row: Clearances) {
+  require are_safe(row, wording, rules), are_tight(row, wording, rules)
+  claim every board_width: Int, other: List<Int> {
+    if would_fit(wording, rules, board_width, other) { row.allow(other) }
   }
 }
