@@ -23,8 +23,24 @@ pub spec fn Fraction.is_ratio(self, over: Int, under: Int) -> Bool {
   @over() * under == over * @under()
 }
 
+pub spec fn Fraction.is_sum(self, base: Fraction, extra: Int) -> Bool {
+  opaque
+  @is_ratio(base.over() + extra * base.under(), base.under())
+}
+
+pub spec fn is_less(a: Fraction, b: Fraction) -> Bool {
+  opaque
+  a.over() * b.under() < b.over() * a.under()
+}
+
+// Says that a + a_extra <= b + b_extra.
+pub spec fn is_at_most(a: Fraction, a_extra: Int, b: Fraction, b_extra: Int) -> Bool {
+  opaque
+  (a.over() + a_extra * a.under()) * b.under() <= (b.over() + b_extra * b.under()) * a.under()
+}
+
 pub fn whole(n: Int) -> Fraction {
-  claim result.is_ratio(n, 1)
+  claim result.over() == n and result.under() == 1
 
   Fraction { numerator: Integer.from_int(n), denominator: Integer.from_int(1) }
 }
@@ -77,7 +93,7 @@ pub fn Fraction.div(self, other: Fraction) -> Fraction {
 }
 
 pub fn Fraction.is_below(self, other: Fraction) -> Bool {
-  claim result == (@over() * other.under() < other.over() * @under())
+  claim result == is_less(self, other)
 
   @numerator.mul(other.denominator).compare(other.numerator.mul(@denominator)) < 0
 }
@@ -93,6 +109,7 @@ pub fn Fraction.max(self, other: Fraction) -> Fraction {
 // Rounds down. This is for lengths, which fit in an Int.
 pub fn Fraction.floor(self) -> Int {
   claim result * @under() <= @over() < (result + 1) * @under()
+  claim result == @over().floor_div(@under())
 
   division = @numerator.div_rem_floor(@denominator) else panic("a denominator isn't zero")
   division.quotient.to_int() else panic("a length fits in an Int")

@@ -10,7 +10,12 @@ pub data Gap {
   mean_at_zero: Fraction,
 }
 
-pub fn Gap.mean_width(self, step: Int) -> Fraction { @mean_at_zero.add(whole(step)) }
+pub fn Gap.mean_width(self, step: Int) -> Fraction {
+  claim result.is_sum(@mean_at_zero, step)
+
+  @mean_at_zero.add(whole(step))
+}
+
 pub fn Gap.area(self, step: Int) -> Fraction { @mean_width(step).mul(@height) }
 
 // Takes the first letter's right profile and the second's left. At each height, the gap counts as

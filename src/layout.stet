@@ -2,7 +2,8 @@
 part proofs/layout
 
 import ./clearance { closest_step, is_clear_at }
-import ./evening { even_out }
+import ./evening { even_out, is_as_even_as, is_rival, step_at }
+import ./fraction { Fraction, is_at_most }
 import ./gap { Gap }
 import ./letter { Length, Letter, PositiveLength }
 import ./packing { Clearances }
@@ -19,7 +20,7 @@ pub type Layout {
   pub readonly positions: List<Int>,  // From the board's left edge to each letter's.
   pub readonly gaps: List<Gap>,       // Each one follows the letter that has the same index.
 }
-  claim @positions.size == @wording.slots.size
+  claim @positions.size == @wording.slots.size == @gaps.size + 1
 
   // No two letters are closer than the minimum, whether or not they're neighbors, and no part of
   // one is inside another or hooked into it.
@@ -58,6 +59,38 @@ pub type Layout {
   claim if @positions.size == 1 {
     0 <= (@board_width - right_end(@wording, @positions)) - @positions[0] <= 1
   }
+
+  // The gaps are even: no other way to fit the letters improves on any of them for free.
+  claim every other: List<Int> {
+    if would_fit(@wording, @rules, @board_width, other) {
+      is_no_evener(other, @positions, @wording, @rules, @gaps)
+    }
+  }
+
+// Says that if `other` widens a gap, then it cuts another down to the mean width that the first
+// had, or less. Word spaces don't count toward those widths.
+spec fn is_no_evener(
+  other: [Int],
+  positions: [Int],
+  wording: Wording,
+  rules: Rules,
+  gaps: [Gap],
+) -> Bool {
+  other.size == positions.size == wording.slots.size == gaps.size + 1
+    and every wider in 0..gaps.size {
+      if step_at(other, wider) > step_at(positions, wider) {
+        any cut in 0..gaps.size {
+          step_at(other, cut) < step_at(positions, cut)
+            and is_at_most(
+              gaps[cut].mean_at_zero,
+              step_at(other, cut) - room_for_spaces(wording, rules, cut, cut + 1),
+              gaps[wider].mean_at_zero,
+              step_at(positions, wider) - room_for_spaces(wording, rules, wider, wider + 1),
+            )
+        }
+      }
+    }
+}
 
 spec fn right_end(wording: Wording, positions: [Int]) -> Int {
   (positions.last() else 0) + wording.last_letter().width
@@ -123,18 +156,21 @@ pub fn fit(wording: Wording, rules: Rules, board_width: Int) -> Layout {
 
   gaps = measure_gaps(wording, rules.depth)
   span = board_width - 2 * rules.margin - wording.last_letter().width
-  offsets: List<Int> = if wording.slots.size == 1 {
-    [span / 2]
-  } else {
-    // A word space comes on top of an even gap, so it's left out of the width that's evened.
-    means =
-      List.filled_by(gaps.size, i => gaps[i].mean_width(-word_space(wording, rules, i, i + 1)))
-    even_out(row, means, span)
-  }
+  means = means_to_even(wording, rules, gaps)
+  offsets: List<Int> = if wording.slots.size == 1 { [span / 2] } else { even_out(row, means, span) }
 
   positions = offsets.map(offset => rules.margin + offset)
   proof allowed_is_safe(wording, rules, row, positions)
+  proof even_row_is_even_line(wording, rules, board_width, gaps, row, means, offsets, positions)
   Layout { wording, rules, board_width, positions, gaps }
+}
+
+// A word space comes on top of an even gap, so it's left out of the width that's evened.
+fn means_to_even(wording: Wording, rules: Rules, gaps: [Gap]) -> List<Fraction> {
+  proved require gaps.size == wording.slots.size - 1
+  claim leave_out_spaces(result, wording, rules, gaps)
+
+  List.filled_by(gaps.size, i => gaps[i].mean_width(-word_space(wording, rules, i, i + 1)))
 }
 
 fn needed_width(wording: Wording, rules: Rules, row: Clearances) -> Int {
@@ -168,6 +204,8 @@ fn least_step(first: Letter, second: Letter, minimum: PositiveLength) -> Int {
 }
 
 fn measure_gaps(wording: Wording, depth: Length) -> List<Gap> {
+  claim result.size == wording.slots.size - 1
+
   Wording { shapes, slots } = wording
   lefts = shapes.map(shape => profile(shape, :left))
   rights = shapes.map(shape => profile(shape, :right))

@@ -13,6 +13,11 @@ pub spec fn Clearances.allow(self, positions: [Int]) -> Bool {
   }
 }
 
+pub spec fn has_steps(positions: [Int], steps: [Int]) -> Bool {
+  positions.size == steps.size + 1
+    and every j in 1..positions.size { positions[j] - positions[j - 1] >= steps[j - 1] }
+}
+
 // Returns the least step across each gap, looking only at the two letters beside it.
 pub fn Clearances.neighbor_steps(self) -> List<Int> {
   claim result.size == @gap_count()
@@ -60,11 +65,31 @@ pub spec fn Clearances.is_held(
 pub fn Clearances.pack_right(self, steps: [Int], span: Int) -> List<Int> {
   require steps.size == @gap_count()
   claim result.size == @behind.size and result[@gap_count()] == span
+  claim every other: List<Int> {
+    if @allow(other) and has_steps(other, steps) {
+      every i in 0..other.size { other[@gap_count()] - other[i] >= span - result[i] }
+    }
+  }
 
   var positions = List.filled(@behind.size, span)
   for i in reverse 0..@gap_count() {
+    invariant every other: List<Int> {
+      if @allow(other) and has_steps(other, steps) {
+        every j in i..other.size { other[@gap_count()] - other[j] >= span - positions[j] }
+      }
+    }
+
     var position = positions[i + 1] - steps[i]
-    for j in i + 1..@behind.size { position = min(position, positions[j] - @behind[j][i]) }
+    for j in i + 1..@behind.size {
+      invariant every other: List<Int> {
+        if @allow(other) and has_steps(other, steps) {
+          other[@gap_count()] - other[i] >= span - position
+        }
+      }
+
+      position = min(position, positions[j] - @behind[j][i])
+    }
+
     positions[i] = position
   }
 
@@ -96,10 +121,15 @@ pub fn Clearances.span(self, steps: [Int]) -> Int {
   @pack_left(steps)[@gap_count()]
 }
 
-proof fn none_is_tighter(row: Clearances, steps: [Int], packed: [Int], other: [Int], last: Int) {
+pub proof fn none_is_tighter(
+  row: Clearances,
+  steps: [Int],
+  packed: [Int],
+  other: [Int],
+  last: Int,
+) {
   require row.allow(other), packed.size == other.size, packed[0] == 0, 0 <= last < packed.size
-  require steps.size == packed.size - 1
-  require every gap in 0..steps.size { steps[gap] == row.behind[gap + 1][gap] }
+  require has_steps(other, steps)
   require every j in 1..packed.size { row.is_held(steps, packed, j, packed[j]) }
   claim every j in 0..=last { other[j] - other[0] >= packed[j] }
 

@@ -58,3 +58,86 @@ proof fn what_fits_is_allowed(wording: Wording, rules: Rules, row: Clearances) {
     if would_fit(wording, rules, board_width, other) { row.allow(other) }
   }
 }
+
+spec fn leave_out_spaces(means: [Fraction], wording: Wording, rules: Rules, gaps: [Gap]) -> Bool {
+  means.size == gaps.size == wording.slots.size - 1 and every i in 0..gaps.size {
+    means[i].is_sum(gaps[i].mean_at_zero, -room_for_spaces(wording, rules, i, i + 1))
+  }
+}
+
+proof fn even_row_is_even_line(
+  wording: Wording,
+  rules: Rules,
+  board_width: Int,
+  gaps: [Gap],
+  row: Clearances,
+  means: [Fraction],
+  offsets: [Int],
+  positions: [Int],
+) {
+  require are_safe(row, wording, rules), are_tight(row, wording, rules)
+  require leave_out_spaces(means, wording, rules, gaps),
+    positions.size == offsets.size == gaps.size + 1
+  require every i in 0..offsets.size { positions[i] == rules.margin + offsets[i] }
+  require gaps.size == 0 or every other: List<Int> {
+    if is_rival(row, board_width - 2 * rules.margin - wording.last_letter().width, other) {
+      is_as_even_as(offsets, other, means)
+    }
+  }
+
+  claim every other: List<Int> {
+    if would_fit(wording, rules, board_width, other) {
+      is_no_evener(other, positions, wording, rules, gaps)
+    }
+  } by {
+    what_fits_is_allowed(wording, rules, row)
+    prove gaps.size == 0 or is_as_even_as(offsets, other, means)
+    prove every cut in 0..gaps.size {
+      every wider in 0..gaps.size {
+        if is_at_most(means[cut], step_at(other, cut), means[wider], step_at(offsets, wider)) {
+          is_at_most(
+            gaps[cut].mean_at_zero,
+            step_at(other, cut) - room_for_spaces(wording, rules, cut, cut + 1),
+            gaps[wider].mean_at_zero,
+            step_at(positions, wider) - room_for_spaces(wording, rules, wider, wider + 1),
+          )
+        }
+      }
+    } by {
+      compare_sums(
+        means[cut],
+        gaps[cut].mean_at_zero,
+        -room_for_spaces(wording, rules, cut, cut + 1),
+        step_at(other, cut),
+        means[wider],
+        gaps[wider].mean_at_zero,
+        -room_for_spaces(wording, rules, wider, wider + 1),
+        step_at(offsets, wider),
+      )
+    }
+  }
+}
+
+proof fn compare_sums(
+  a_sum: Fraction,
+  a: Fraction,
+  a_added: Int,
+  a_extra: Int,
+  b_sum: Fraction,
+  b: Fraction,
+  b_added: Int,
+  b_extra: Int,
+) {
+  require a_sum.is_sum(a, a_added),
+    b_sum.is_sum(b, b_added),
+    is_at_most(a_sum, a_extra, b_sum, b_extra)
+  claim is_at_most(a, a_extra + a_added, b, b_extra + b_added)
+
+  (left, right) = (a_sum.over() + a_extra * a_sum.under(), b_sum.over() + b_extra * b_sum.under())
+  (a_over, b_over) =
+    (a.over() + (a_extra + a_added) * a.under(), b.over() + (b_extra + b_added) * b.under())
+  prove left * a.under() == a_over * a_sum.under() and right * b.under() == b_over * b_sum.under()
+  mul_monotonic(left * b_sum.under(), right * a_sum.under(), a.under() * b.under())
+  prove a_over * b.under() * (a_sum.under() * b_sum.under())
+    <= b_over * a.under() * (a_sum.under() * b_sum.under())
+}
