@@ -6,6 +6,8 @@ pub type Millimeters = Decimal(6)
 pub type UnitSize = Millimeters where 0 < it <= 1000
 
 pub data Font { mm_per_unit: UnitSize, letters: Map<Char, Letter> }
+  where every name, letter in letters { letter.name == name }
+
 pub data BadFont { message: Text }
 
 // Returns the height of the tallest letter.

@@ -19,10 +19,41 @@ pub fn BadWording.message(self) -> Text {
   }
 }
 
+// Says that the slots hold the font's letter for each name that isn't a space, in order. So the
+// letter in slot i comes after i letters and that slot's spaces.
+spec fn spells(shapes: [Letter], slots: [Slot], font: Font, names: [Char]) -> Bool {
+  slots.size == names.count(name => name != ' ')
+    and every i in 1..slots.size { slots[i - 1].spaces <= slots[i].spaces }
+    and every i, slot in slots {
+      slot.shape < shapes.size
+        and i + slot.spaces < names.size
+        and names[i + slot.spaces] != ' '
+        and font.letters.get(names[i + slot.spaces]) is some(letter)
+        and identical(letter, shapes[slot.shape])
+    }
+}
+
 // Spaces at either end are ignored.
 pub fn spell(font: Font, text: Str) -> Wording {
+  spec typed = text.trim_chars(" ").char_list()
+  claim if succeeds { spells(result.shapes, result.slots, font, typed) }
+  claim succeeds
+    == (typed.any(name => name != ' ') and typed.all(name => name == ' ' or font.letters.has(name)))
+
+  names = text.trim_chars(" ").char_list()
   var shapes = List<Letter>(), slots = List<Slot>(), missing = Set<Char>(), spaces = 0
-  for name in text.trim_chars(" ").chars {
+  for at, name in names {
+    invariant every shape in shapes {
+      font.letters.get(shape.name) is some(letter) and identical(letter, shape)
+    }
+
+    invariant missing.is_empty()
+      == every k in 0..at { names[k] == ' ' or font.letters.has(names[k]) }
+    invariant every slot in slots { slot.spaces <= spaces and slot.shape < shapes.size }
+    invariant if missing.is_empty() {
+      slots.size + spaces == at and spells(shapes, slots, font, names[..at])
+    }
+
     if name == ' ' {
       spaces += 1
     } else if font.letters.get(name) is some(found) {
