@@ -27,6 +27,11 @@ pub fn svg(layout: Layout, mm_per_unit: UnitSize) -> Text {
 
 // Returns the heights of the page's bottom and top, which are a margin away from the letters.
 fn page_heights(layout: Layout) -> (Int, Int) {
+  claim every at in 0..layout.positions.size {
+    result.0 + layout.rules.margin <= layout.wording.letter(at).bottom
+      and layout.wording.letter(at).top <= result.1 - layout.rules.margin
+  }
+
   var bottom = layout.wording.letter(0).bottom, top = layout.wording.letter(0).top
   for shape in layout.wording.shapes {
     bottom = min(bottom, shape.bottom)

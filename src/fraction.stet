@@ -99,10 +99,16 @@ pub fn Fraction.is_below(self, other: Fraction) -> Bool {
 }
 
 pub fn Fraction.min(self, other: Fraction) -> Fraction {
+  claim identical(result, self) or identical(result, other)
+  claim not is_less(self, result) and not is_less(other, result)
+
   if @is_below(other) { self } else { other }
 }
 
 pub fn Fraction.max(self, other: Fraction) -> Fraction {
+  claim identical(result, self) or identical(result, other)
+  claim not is_less(result, self) and not is_less(result, other)
+
   if @is_below(other) { other } else { self }
 }
 

@@ -44,6 +44,30 @@ fn run(options: Options) {
   // Wording that's refused leaves any earlier layout alone.
   claim before io.save_or_print(_, _) { layout.fit returned _ }
 
+  // What's fitted is the wording that was asked for, by the lengths that were asked for.
+  claim before wording.spell(typeface, text) {
+    text == options.wording and any font.parse(_) returned parsed { identical(parsed, typeface) }
+  }
+
+  claim before layout.fit(spelled, rules, board_width) {
+    any wording.spell(_, _) returned looked_up { identical(looked_up, spelled) }
+      and board_width == options.width
+      and rules.margin == options.margin
+      and rules.minimum == options.minimum
+      and rules.depth == (options.depth else rules.depth)
+      and rules.word_space == (options.space else rules.word_space)
+  }
+
+  // The drawing and the table are of the same layout.
+  claim layout.fit.calls.size <= 1
+  claim before drawing.svg(drawn, _) {
+    any layout.fit(_, _, _) returned fitted { identical(fitted, drawn) }
+  }
+
+  claim before report.spacing_table(listed, _) {
+    any layout.fit(_, _, _) returned fitted { identical(fitted, listed) }
+  }
+
   typeface = font.parse(io.read(options.font.path()))
   if io.is_same_file(options.font.path(), options.out.path()) { fail OverwritesFont {} }
 
