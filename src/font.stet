@@ -52,6 +52,9 @@ fn parse_letter(key: Str, drawing: Drawing) -> Letter {
   [name] = key.char_list() else fail Problem.bad_name
   if name.is_space() or name.is_unsafe_to_print() { fail Problem.bad_name }
 
+  // The name goes into the SVG, and XML has no way to write these two.
+  if Int(name) is 0xfffe | 0xffff { fail Problem.bad_name }
+
   polygons = drawing.map(corners => corners.map(((x, y)) => Point { x, y }))
   if polygons.is_empty() { fail Problem.no_polygons }
   if polygons.any(corners => is_flat(corners)) { fail Problem.flat }

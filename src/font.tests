@@ -22,6 +22,12 @@ test "a name is one visible character" {
     == "letter {name}: its name must be one visible character"
 }
 
+test "a name that an SVG can't hold is refused" {
+  name = each(`"\ufffe"`, `"\uffff"`)
+  expect complaint(`{"letters": {NAME: [[[0, 0], [4, 0], [2, 8]]]}}`.replace("NAME", name))
+    .ends_with("its name must be one visible character")
+}
+
 test "a letter has to enclose something" {
   expect complaint(`{"letters": {"A": []}}`) == `letter "A": it needs at least one polygon`
 
