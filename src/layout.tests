@@ -1,5 +1,6 @@
 import random
-import ./jobs { random_job }
+import ./font
+import ./jobs { Job, random_job }
 import ./model
 import ./shapes { Scribble, are_too_close, font_of, small_font }
 import ./wording { spell }
@@ -67,8 +68,8 @@ test "the width that's asked for is the least that works, and keeps all letters 
   lengths: [Key; 4],
 ) {
   names = ['a', 'b', 'c', ' ']
-  font = font_of(List.filled_by(3, i => scribbles[i].letter(names[i])))
-  spelled = spell(font, "a" + keys.map(key => "{names[key]}").join(""))
+  typeface = font_of(List.filled_by(3, i => scribbles[i].letter(names[i])))
+  spelled = spell(typeface, "a" + keys.map(key => "{names[key]}").join(""))
   rules = Rules {
     margin: lengths[0],
     minimum: lengths[1] + 1,
@@ -111,6 +112,25 @@ test "drawn letters stand where handing out one unit at a time puts them" (seed:
   (spelled, line) = (spell(job.font(), job.text), model.line(job))
   for spare in [0, rng.between(1, 9), rng.between(10, 99)] {
     board_width = line.least_width() + spare
+    expect fit(spelled, job.rules, board_width).positions
+      == line.even_positions(board_width, job.rules.depth)
+  }
+}
+
+const sample_font: [u8] = embed "../fonts/block.json"
+
+test "signs in the sample font are spaced as the model spaces them" {
+  typeface = font.parse(sample_font)
+  job = Job {
+    drawings: Map.of_pairs(typeface.letters.map((name, letter) => (name, letter.polygons))),
+    text: each("HAVANA", "T.T. L'AVY", "C-J, Y.V  F.A!", "L'.'J P. T"),
+    rules: Rules { margin: 20, minimum: 5, depth: 19, word_space: 38 },
+  }
+
+  (spelled, line) = (spell(typeface, job.text), model.line(job))
+  least = line.least_width()
+  expect fit(spelled, job.rules, least - 1) fails TooWide { needed } and needed == least
+  for board_width in [least, least + 17, least + 200] {
     expect fit(spelled, job.rules, board_width).positions
       == line.even_positions(board_width, job.rules.depth)
   }
