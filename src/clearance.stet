@@ -213,6 +213,9 @@ fn ceil_sqrt(square: i128) -> Int {
 
   var low = 0, high = Int.max_value()
   while low < high {
+    invariant 0 <= low <= high and high * high >= square
+    invariant low == 0 or (low - 1) * (low - 1) < square
+
     middle = low + (high - low) / 2
     if i128(middle) * middle >= square { high = middle } else { low = middle + 1 }
   }
