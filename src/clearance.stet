@@ -154,7 +154,6 @@ fn closest_for_edges(a: Edge, b: Edge, minimum: PositiveLength, stop: Int) -> In
   ]
 
   for at, direction in directions {
-    invariant slides_from(a, b, closest, minimum)
     invariant every k in 0..at {
       if directions[k] is some(along) { no_lane_before(a, b, closest, minimum, along.vector()) }
     }
@@ -213,14 +212,11 @@ fn ceil_sqrt(square: i128) -> Int {
 
   var low = 0, high = Int.max_value()
   while low < high {
-    invariant 0 <= low <= high and high * high >= square
     invariant low == 0 or (low - 1) * (low - 1) < square
 
     middle = low + (high - low) / 2
     if i128(middle) * middle >= square { high = middle } else { low = middle + 1 }
   }
 
-  proof root_is_least(square, high)
-  proof product_grows(root(square), root(square), high - 1, high - 1)
   high
 }

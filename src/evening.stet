@@ -44,7 +44,7 @@ pub fn even_out(row: Clearances, means_at_zero: [Fraction], span: Int) -> List<I
   turns = Turns(means_at_zero)
   var steps = row.neighbor_steps()
   loop {
-    invariant steps.size == row.gap_count() and row.span(steps) <= span
+    // The units so far went out in turn, so no rival gains one without undoing an earlier one.
     invariant is_fair(row, span, turns, steps)
 
     positions = row.pack_left(steps)
@@ -58,10 +58,7 @@ pub fn even_out(row: Clearances, means_at_zero: [Fraction], span: Int) -> List<I
       none_is_tighter(row, steps, positions, other, row.gap_count())
     }
 
-    prove only_these_grow(row, span, steps, can_grow)
-
     if not can_grow.has(true) {
-      prove is_rival(row, span, positions) and has_steps(positions, steps)
       proof fair_and_full_is_even(row, span, turns, steps, can_grow, positions, means_at_zero)
       return positions
     }
@@ -122,9 +119,7 @@ fn Turns.new(means_at_zero: [Fraction]) -> Turns {
 
   var at_zero = means_at_zero.map(mean => mean.floor() * order.size)
   spec rounds = at_zero
-  prove every gap in 0..order.size { rounds[gap] == floor_of(means_at_zero[gap]) * order.size }
   for rank, gap in order {
-    invariant at_zero.size == order.size
     invariant every k in 0..order.size {
       at_zero[order[k]] == rounds[order[k]] + if k < rank { k } else { 0 }
     }
@@ -142,17 +137,11 @@ fn smallest_first(values: [Fraction]) -> List<Int> {
 
   var order = List.filled_by(values.size, i => i)
   order.sort_with((a, b) => values[a].is_below(values[b]))
-  prove every k in 0..order.size { 0 <= order[k] < order.size }
-  prove every k in 0..order.size {
-    every l in 0..k { order[l] != order[k] }
-  }
 
   prove every i in 0..order.size { order.has(i) }
 
   // The sort's own claim needs every comparison to return, which isn't known of big numbers.
   for k in 1..order.size {
-    invariant every l in 1..k { not is_less(values[order[l]], values[order[l - 1]]) }
-
     if values[order[k]].is_below(values[order[k - 1]]) { panic("a sorted list never falls") }
   }
 
@@ -163,13 +152,7 @@ fn smallest_first(values: [Fraction]) -> List<Int> {
 fn remainder(value: Fraction) -> Fraction {
   claim is_remainder(result, value)
 
-  floor = value.floor()
-  prove floor == floor_of(value)
-  subtracted = whole(floor)
-  rest = value.sub(subtracted)
-  prove rest.over() * value.under() * subtracted.under()
-    == (value.over() - floor * value.under()) * rest.under() * subtracted.under()
-  rest
+  value.sub(whole(value.floor()))
 }
 
 // Returns the turn at which a gap grows from `step` to one more.

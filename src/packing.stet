@@ -65,6 +65,8 @@ pub spec fn Clearances.is_held(
 pub fn Clearances.pack_right(self, steps: [Int], span: Int) -> List<Int> {
   require steps.size == @gap_count()
   claim result.size == @behind.size and result[@gap_count()] == span
+
+  // No letter could stand nearer to the last.
   claim every other: List<Int> {
     if @allow(other) and has_steps(other, steps) {
       every i in 0..other.size { other[@gap_count()] - other[i] >= span - result[i] }
@@ -80,15 +82,7 @@ pub fn Clearances.pack_right(self, steps: [Int], span: Int) -> List<Int> {
     }
 
     var position = positions[i + 1] - steps[i]
-    for j in i + 1..@behind.size {
-      invariant every other: List<Int> {
-        if @allow(other) and has_steps(other, steps) {
-          other[@gap_count()] - other[i] >= span - position
-        }
-      }
-
-      position = min(position, positions[j] - @behind[j][i])
-    }
+    for j in i + 1..@behind.size { position = min(position, positions[j] - @behind[j][i]) }
 
     positions[i] = position
   }

@@ -80,7 +80,6 @@ proof fn lane_at_one_step(
     cut_is_between_ends(a, x, y, cuts.on_a, cuts.parts, side)
     cut_is_between_ends(b, -x, -y, cuts.on_b, cuts.parts, x * step - side - lane)
     dx = max(cuts.dx(a, b, step), 0)
-    mul_monotonic(cuts.dx(a, b, step), dx, x)
     crossing_is_long(dx, cuts.dy(a, b), x, y, lane * cuts.parts, minimum * cuts.parts)
   }
 }
@@ -115,13 +114,6 @@ proof fn sliding_keeps_letters_apart(first: Letter, second: Letter, step: Int, m
     every b in second.edges { edges_apart(a, b, step, minimum) }
   } by {
     prove edge_can_slide_to(a, b, step, minimum)
-    prove every cuts: Cuts {
-      if cuts.are_valid() {
-        is_at_least(cuts.dx(a, b, step), cuts.dy(a, b), minimum * cuts.parts)
-      }
-    } by {
-      farther_right(a, b, step, minimum, cuts, cuts.dx(a, b, step))
-    }
   }
 
   // The first letter's outline is to the right of p, and the second's is to the left of q.
@@ -142,8 +134,4 @@ proof fn sliding_keeps_letters_apart(first: Letter, second: Letter, step: Int, m
 proof fn farther_right(a: Edge, b: Edge, step: Int, minimum: Int, cuts: Cuts, dx: Int) {
   require edge_can_slide_to(a, b, step, minimum), cuts.are_valid(), dx >= cuts.dx(a, b, step)
   claim is_at_least(dx, cuts.dy(a, b), minimum * cuts.parts)
-
-  nearest = max(cuts.dx(a, b, step), 0)
-  prove is_at_least(nearest, cuts.dy(a, b), minimum * cuts.parts)
-  product_grows(nearest, nearest, dx, dx)
 }

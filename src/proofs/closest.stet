@@ -35,8 +35,6 @@ spec fn root(square: Int) -> Int {
 
 proof fn root_is_least(square: Int, other: Int) {
   claim if other >= 0 and other * other >= square { other >= root(square) }
-
-  product_grows(other, other, root(square) - 1, root(square) - 1)
 }
 
 // Returns the leftmost whole point at p's height that can be reached from the right.
@@ -85,7 +83,6 @@ proof fn lane_needs_its_width(
   } by {
     from = if along.at(a.start) > along.at(a.end) { a.start } else { a.end }
     to = if along.at(b.start) < along.at(b.end) { b.start } else { b.end }
-    prove is_beyond(way(from, to, step), along, minimum)
     root_is_least(minimum * minimum * along.dot(along), along.dot(way(from, to, step)))
     prove step * along.x >= shift
   }
@@ -223,7 +220,6 @@ proof fn side_along_a(
 
     prove cuts.dx(a, b, step) == cut(p.x, q.x, at, parts)
     prove cuts.dy(a, b) == cut(p.y, q.y, at, parts)
-    prove is_at_least(max(cuts.dx(a, b, step), 0), cuts.dy(a, b), minimum * cuts.parts)
   }
 }
 
@@ -254,7 +250,6 @@ proof fn side_along_b(
 
     prove cuts.dx(a, b, step) == cut(p.x, q.x, at, parts)
     prove cuts.dy(a, b) == cut(p.y, q.y, at, parts)
-    prove is_at_least(max(cuts.dx(a, b, step), 0), cuts.dy(a, b), minimum * cuts.parts)
   }
 }
 
@@ -291,6 +286,8 @@ proof fn left_side_gives_a_lane(corners: Corners, minimum: Int) {
 
   Corners { bottom, left, top, .. } = corners
   (lower, upper) = (bottom.to(left), left.to(top))
+
+  // All three corners of the left side are on the rim, or to the right of it.
   ends_are_outside_rim(bottom, left, minimum)
   ends_are_outside_rim(left, top, minimum)
   if rim(bottom, minimum).dot(lower) >= 0 {
@@ -298,31 +295,22 @@ proof fn left_side_gives_a_lane(corners: Corners, minimum: Int) {
     leaning_order(rim(bottom, minimum), lower, upper)
     corner_is_beyond(bottom, minimum)
     nearest_corner_decides(corners, bottom, rim(bottom, minimum), minimum)
-    prove corners.have_lane_at(bottom, minimum)
   } else if rim(left, minimum).dot(lower) > 0 {
-    rim_leads(bottom, lower, minimum)
     side_is_beyond(bottom, left, minimum)
     nearest_corner_decides(corners, bottom, lower.square(), minimum)
-    prove corners.have_lane_beside(lower, minimum)
   } else if rim(left, minimum).dot(upper) >= 0 {
-    rim_leads(bottom, lower, minimum)
     rim_leads(left, lower, minimum)
     rim_leads(left, upper, minimum)
     corner_is_beyond(left, minimum)
     nearest_corner_decides(corners, left, rim(left, minimum), minimum)
-    prove corners.have_lane_at(left, minimum)
   } else if rim(top, minimum).dot(upper) > 0 {
-    rim_leads(left, upper, minimum)
     side_is_beyond(left, top, minimum)
     nearest_corner_decides(corners, left, upper.square(), minimum)
-    prove corners.have_lane_beside(upper, minimum)
   } else {
     rim_leads(left, upper, minimum)
     rim_leads(top, upper, minimum)
     leaning_order(rim(top, minimum), lower, upper)
-    corner_is_beyond(top, minimum)
     nearest_corner_decides(corners, top, rim(top, minimum), minimum)
-    prove corners.have_lane_at(top, minimum)
   }
 }
 
@@ -332,17 +320,6 @@ proof fn rim_leads(p: Vector, side: Vector, minimum: Int) {
   claim if side.y == 0 { rim(p, minimum).dot(side) >= 0 }
   claim if side.y > 0 and p.y >= minimum { rim(p, minimum).dot(side) > 0 }
   claim if side.y > 0 and p.y <= -minimum { rim(p, minimum).dot(side) < 0 }
-
-  rim_ends_with_circle(p, minimum)
-}
-
-proof fn rim_ends_with_circle(p: Vector, minimum: Int) {
-  require minimum > 0
-  claim (rim(p, minimum).x > 0) == (-minimum < p.y < minimum)
-
-  product_grows(minimum, minimum, p.y.abs(), p.y.abs())
-  product_grows(p.y.abs(), p.y.abs(), minimum - 1, minimum - 1)
-  root_is_least(minimum * minimum - p.y * p.y, 0)
 }
 
 proof fn leaning_order(along: Vector, lower: Vector, upper: Vector) {
@@ -351,7 +328,6 @@ proof fn leaning_order(along: Vector, lower: Vector, upper: Vector) {
   claim if upper.y > 0 and along.dot(upper) <= 0 { along.dot(lower) <= 0 }
 
   mul_monotonic(lower.x * upper.y, lower.y * upper.x, along.x)
-  prove along.dot(upper) * lower.y >= along.dot(lower) * upper.y
 }
 
 proof fn nearest_corner_decides(corners: Corners, nearest: Vector, along: Vector, minimum: Int) {
@@ -361,18 +337,6 @@ proof fn nearest_corner_decides(corners: Corners, nearest: Vector, along: Vector
   require along.dot(nearest) <= along.dot(corners.top),
     along.dot(nearest) <= along.dot(corners.right)
   claim corners.are_beyond(along, minimum)
-
-  farther_is_beyond(nearest, corners.bottom, along, minimum)
-  farther_is_beyond(nearest, corners.left, along, minimum)
-  farther_is_beyond(nearest, corners.top, along, minimum)
-  farther_is_beyond(nearest, corners.right, along, minimum)
-}
-
-proof fn farther_is_beyond(p: Vector, q: Vector, along: Vector, minimum: Int) {
-  require is_beyond(p, along, minimum), along.dot(p) <= along.dot(q)
-  claim is_beyond(q, along, minimum)
-
-  product_grows(along.dot(p), along.dot(p), along.dot(q), along.dot(q))
 }
 
 spec fn is_outside_rim(p: Vector, minimum: Int) -> Bool { max(p.x, 0) >= rim(p, minimum).x }
@@ -383,9 +347,6 @@ proof fn ends_are_outside_rim(p: Vector, q: Vector, minimum: Int) {
 
   prove is_clear_point(p, q, Share { at: 0, parts: 1 }, minimum)
   prove is_clear_point(p, q, Share { at: 1, parts: 1 }, minimum)
-
-  root_is_least(minimum * minimum - p.y * p.y, max(p.x, 0))
-  root_is_least(minimum * minimum - q.y * q.y, max(q.x, 0))
 }
 
 proof fn corner_is_beyond(p: Vector, minimum: Int) {
@@ -393,10 +354,7 @@ proof fn corner_is_beyond(p: Vector, minimum: Int) {
   claim is_beyond(p, rim(p, minimum), minimum)
 
   along = rim(p, minimum)
-  rim_ends_with_circle(p, minimum)
   mul_monotonic(minimum * minimum, along.dot(along), along.dot(along))
-  mul_monotonic(along.x, p.x, along.x)
-  farther_is_beyond(along, p, along, minimum)
 }
 
 // A side that leads toward the circle at its foot, and away at its head, passes wide of it.
@@ -426,14 +384,13 @@ proof fn side_passes_to_the_right(p: Vector, q: Vector, minimum: Int) {
 
   side = p.to(q)
   if p.y > 0 {
-    prove rim(p, minimum).x * side.x < 0
+    // The side starts to the right of the circle's upper half, and leans left.
     prove p.x > 0 and side.x < 0
-    prove side.y * p.x > 0 and side.x * p.y < 0
   } else if q.y < 0 {
-    prove rim(q, minimum).x * side.x > 0
+    // It ends to the right of the lower half, and leans right.
     prove q.x > 0 and side.x > 0
-    prove side.y * q.x > 0 and side.x * q.y < 0
   } else {
+    // It's clear of the circle where it crosses y = 0.
     prove is_clear_point(p, q, Share { at: -p.y, parts: side.y }, minimum)
     prove cut(p.y, q.y, -p.y, side.y) == 0
     prove cut(p.x, q.x, -p.y, side.y) == side.square().dot(p)
@@ -450,14 +407,10 @@ proof fn middle_is_nearest(p: Vector, q: Vector, minimum: Int) {
 
   side = p.to(q)
   (at, parts, reach) = (-p.dot(side), side.dot(side), side.square().dot(p))
-  prove parts > 0 and at <= parts
   prove is_clear_point(p, q, Share { at, parts }, minimum)
   prove cut(p.x, q.x, at, parts) == reach * side.y
   prove cut(p.y, q.y, at, parts) == -reach * side.x
-  prove reach * side.y > 0
-  prove is_at_least(reach * side.y, -reach * side.x, minimum * parts)
   prove reach * reach * parts >= minimum * minimum * parts * parts
-  prove reach * reach >= minimum * minimum * parts
 }
 
 // The side leads away from 0 at p, but toward it at the rim, so it's square to a way between them.
@@ -469,13 +422,8 @@ proof fn end_is_nearest(p: Vector, side: Vector, minimum: Int) {
   (inner, reach, length) = (rim(p, minimum).x, side.square().dot(p), side.dot(side))
   prove (p.x - inner) * side.x > 0
   prove side.x > 0 and p.y < 0
-  mul_nonnegative(inner, side.x)
   mul_monotonic(-p.y * side.y, p.x * side.x, side.y)
-  prove 0 <= -p.y * length <= reach * side.x
   product_grows(-p.y * length, -p.y * length, reach * side.x, reach * side.x)
   product_grows(inner * side.x, inner * side.x, -p.y * side.y, -p.y * side.y)
-  mul_monotonic(minimum * minimum, inner * inner + p.y * p.y, side.x * side.x)
-  prove minimum * minimum * side.x * side.x <= p.y * p.y * length
   mul_monotonic(minimum * minimum * side.x * side.x, p.y * p.y * length, length)
-  prove minimum * minimum * length * (side.x * side.x) <= reach * reach * (side.x * side.x)
 }

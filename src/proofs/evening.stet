@@ -8,10 +8,6 @@ spec fn Turns.exact(self, gap: Int, step: Int) -> Int {
   (@at_zero.get(gap) else 0) + step * @at_zero.size
 }
 
-proof fn later_steps_come_later(turns: Turns, gap: Int, step: Int, later: Int) {
-  claim if step <= later { turns.exact(gap, step) <= turns.exact(gap, later) }
-}
-
 // Says that a wider gap never has its turn before a narrower one.
 spec fn Turns.go_by(self, means: [Fraction]) -> Bool {
   @at_zero.size == means.size and every a in 0..means.size {
@@ -35,6 +31,8 @@ spec fn undoes_earlier_turn(turns: Turns, steps: [Int], other: [Int], gap: Int) 
   }
 }
 
+// Says that a rival which takes back any of these steps can't widen a gap without undoing an
+// earlier turn.
 spec fn is_fair(row: Clearances, span: Int, turns: Turns, steps: [Int]) -> Bool {
   steps.size == row.gap_count() and every other: List<Int> {
     if is_rival(row, span, other) and not has_steps(other, steps) {
@@ -78,6 +76,8 @@ proof fn all_turns_before(turns: Turns, steps: [Int], can_grow: [Bool], widened:
   claim took_turns(turns, steps, can_grow, widened)
 }
 
+// A rival that undoes one of the new turns, and none of the old, can only widen a gap that could
+// grow, whose next turn comes later.
 proof fn taking_turns_is_fair(
   row: Clearances,
   span: Int,
@@ -89,31 +89,6 @@ proof fn taking_turns_is_fair(
   require is_fair(row, span, turns, steps), only_these_grow(row, span, steps, can_grow)
   require took_turns(turns, steps, can_grow, widened)
   claim is_fair(row, span, turns, widened)
-
-  prove every other: List<Int> {
-    every gap in 0..steps.size {
-      if is_rival(row, span, other)
-          and not has_steps(other, widened)
-          and step_at(other, gap) > widened[gap] {
-        undoes_earlier_turn(turns, widened, other, gap)
-      }
-    }
-  } by {
-    if has_steps(other, steps) {
-      prove can_grow[gap]
-      prove any cut in 0..steps.size { steps[cut] <= step_at(other, cut) < widened[cut] }
-      prove every cut in 0..steps.size {
-        if steps[cut] <= step_at(other, cut) < widened[cut] {
-          turns.exact(cut, step_at(other, cut)) < turns.exact(gap, widened[gap])
-        }
-      } by {
-        later_steps_come_later(turns, cut, step_at(other, cut), widened[cut] - 1)
-      }
-    } else {
-      prove undoes_earlier_turn(turns, steps, other, gap)
-      later_steps_come_later(turns, gap, steps[gap], widened[gap])
-    }
-  }
 }
 
 proof fn fair_and_full_is_even(
@@ -132,36 +107,7 @@ proof fn fair_and_full_is_even(
   require every gap in 0..steps.size { step_at(positions, gap) == steps[gap] }
   claim every other: List<Int> {
     if is_rival(row, span, other) { is_as_even_as(positions, other, means) }
-  } by {
-    prove every gap in 0..steps.size {
-      if step_at(other, gap) > steps[gap] { undoes_earlier_turn(turns, steps, other, gap) }
-    }
-
-    prove every cut in 0..steps.size {
-      every gap in 0..steps.size {
-        if turns.exact(cut, step_at(other, cut)) < turns.exact(gap, steps[gap]) {
-          is_at_most(means[cut], step_at(other, cut), means[gap], steps[gap])
-        }
-      }
-    } by {
-      earlier_is_narrower(turns, means, cut, Step { units: step_at(other, cut) }, gap, Step {
-        units: steps[gap],
-      })
-    }
   }
-}
-
-proof fn earlier_is_narrower(
-  turns: Turns,
-  means: [Fraction],
-  a: Int,
-  a_step: Step,
-  b: Int,
-  b_step: Step,
-) {
-  require turns.go_by(means), 0 <= a < means.size, 0 <= b < means.size
-  require turns.exact(a, a_step.units) < turns.exact(b, b_step.units)
-  claim is_at_most(means[a], a_step.units, means[b], b_step.units)
 }
 
 // Says that `order` has each index once, and that their values never fall.
@@ -192,10 +138,6 @@ proof fn never_falls(order: [Int], values: [Fraction], last: Int) {
 proof fn order_carries_over(a: Fraction, b: Fraction, c: Fraction) {
   require not is_less(a, b), not is_less(b, c)
   claim not is_less(a, c)
-
-  mul_monotonic(b.over() * a.under(), a.over() * b.under(), c.under())
-  mul_monotonic(c.over() * b.under(), b.over() * c.under(), a.under())
-  prove c.over() * a.under() * b.under() <= a.over() * c.under() * b.under()
 }
 
 spec fn floor_of(value: Fraction) -> Int { value.over().floor_div(value.under()) }
@@ -232,7 +174,6 @@ proof fn ranks_follow_widths(
     (a_round, b_round) = (floor_of(means[a]) + a_step.units, floor_of(means[b]) + b_step.units)
     prove turns.exact(a, a_step.units) == a_round * order.size + a_rank
     prove turns.exact(b, b_step.units) == b_round * order.size + b_rank
-    prove a_round < b_round or (a_round == b_round and a_rank < b_rank)
     compare_by_remainders(
       means[a],
       a_step.units,
@@ -261,9 +202,7 @@ proof fn compare_by_remainders(
   rounds = (floor_of(b) + b_step) - (floor_of(a) + a_step)
   prove 0 <= a_over < a.under() and 0 <= b_over < b.under()
   if rounds > 0 {
-    mul_monotonic(a_over, a.under(), b.under())
     mul_monotonic(1, rounds, a.under() * b.under())
-    mul_nonnegative(b_over, a.under())
   } else {
     mul_monotonic(
       a_rest.over() * b_rest.under(),

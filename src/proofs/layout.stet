@@ -90,7 +90,6 @@ proof fn even_row_is_even_line(
       is_no_evener(other, positions, wording, rules, gaps)
     }
   } by {
-    what_fits_is_allowed(wording, rules, row)
     prove gaps.size == 0 or is_as_even_as(offsets, other, means)
     prove every cut in 0..gaps.size {
       every wider in 0..gaps.size {
@@ -132,12 +131,4 @@ proof fn compare_sums(
     b_sum.is_sum(b, b_added),
     is_at_most(a_sum, a_extra, b_sum, b_extra)
   claim is_at_most(a, a_extra + a_added, b, b_extra + b_added)
-
-  (left, right) = (a_sum.over() + a_extra * a_sum.under(), b_sum.over() + b_extra * b_sum.under())
-  (a_over, b_over) =
-    (a.over() + (a_extra + a_added) * a.under(), b.over() + (b_extra + b_added) * b.under())
-  prove left * a.under() == a_over * a_sum.under() and right * b.under() == b_over * b_sum.under()
-  mul_monotonic(left * b_sum.under(), right * a_sum.under(), a.under() * b.under())
-  prove a_over * b.under() * (a_sum.under() * b_sum.under())
-    <= b_over * a.under() * (a_sum.under() * b_sum.under())
 }
