@@ -12,6 +12,11 @@ test "a letter is moved to x = 0, and keeps its heights" {
   expect triangle.edges.map(edge => (edge.start.x, edge.end.x)) == [(0, 4), (4, 2), (2, 0)]
 }
 
+test "the tallest letter is measured from its own bottom, and not from the baseline" {
+  source = `{"letters": {"j": [[[0, -5], [4, 0], [2, 8]]], "'": [[[0, 18], [4, 18], [2, 20]]]}}`
+  expect parse(source).tallest() == 13
+}
+
 test "a polygon may repeat a corner" {
   expect complaint(`{"letters": {"A": [[[0, 0], [0, 0], [4, 0], [2, 8], [0, 0]]]}}`) == "accepted"
 }

@@ -33,7 +33,7 @@ pub fn random_job(edit rng: random.Rng, reach: Int) -> Job {
 // aren't next to each other meet, and they often share no height.
 fn random_drawing(edit rng: random.Rng, reach: Int) -> List<List<Point>> {
   var polygons = List<List<Point>>()
-  count = rng.between(1, 2)
+  count = if rng.chance(0.2) { rng.between(3, 5) } else { rng.between(1, 2) }
   while polygons.size < count {
     size = if rng.chance(0.5) { reach / 4 } else { 2 * reach }
     (left, bottom) = (rng.between(-reach, reach - size), rng.between(-reach, reach - size))

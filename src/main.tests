@@ -164,7 +164,12 @@ fn Job.run(self, unit: Unit, board_width: Int) -> CommandResult {
 fn number(text: Str) -> Int { text.to_int() else panic("expected a whole number") }
 
 // Checks every cell of the table against the model, and returns where it says the letters are.
-fn check_table(printed: Str, job: Job) -> List<Int> {
+fn check_table(printed: Str, job: Job, unit: Unit, board_width: Int) -> List<Int> {
+  Rules { margin, minimum, depth, .. } = job.rules
+  expect printed.lines()[0]
+    == "Width {board_width}, margin {margin}, minimum {minimum}, depth {depth}. "
+      + "One unit is {unit.millimeters} mm."
+
   (letters, spaces) = model.letters_and_spaces(job)
   rows = printed.lines()[3..].map(row => row.words().map(cell => "{cell}"))
   expect rows.size == letters.size
@@ -173,7 +178,7 @@ fn check_table(printed: Str, job: Job) -> List<Int> {
   for at, letter in letters {
     var cells: List<Text> = ["{letter.name}", "{lefts[at]}", "{lefts[at] + letter.width}"]
     if at > 0 {
-      (before, step, depth) = (letters[at - 1], lefts[at] - lefts[at - 1], job.rules.depth)
+      (before, step) = (letters[at - 1], lefts[at] - lefts[at - 1])
       area = model.area(before, letter, step, depth) else whole(0)
       mean = model.mean_gap(before, letter, step, depth)
       cells.append(["{spaces[at]}", "{model.shared_height(before, letter)}"])
@@ -251,7 +256,7 @@ test "a random job's refusal, table and layout all agree with the model" (seed: 
     }
 
     board_width = least + max(rng.between(-10, 50), 0)
-    lefts = check_table(job.run(unit, board_width).stdout, job)
+    lefts = check_table(job.run(unit, board_width).stdout, job, unit, board_width)
     expect lefts == line.even_positions(board_width, job.rules.depth)
     check_drawing(read_file("sign.svg") else "", job, unit, board_width, lefts)
   })
@@ -263,7 +268,7 @@ fn check_large_job(job: Job, unit: Unit, spare: Int) {
   expect job.run(unit, needed - 1).exit_code == 1
 
   board_width = min(needed + spare, widest_board)
-  lefts = check_table(job.run(unit, board_width).stdout, job)
+  lefts = check_table(job.run(unit, board_width).stdout, job, unit, board_width)
   check_drawing(read_file("sign.svg") else "", job, unit, board_width, lefts)
 
   (letters, spaces) = model.letters_and_spaces(job)
