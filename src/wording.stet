@@ -73,6 +73,9 @@ pub fn spell(font: Font, text: Str) -> Wording {
 pub fn Wording.letter(self, at: Int) -> read Letter {
   require 0 <= at < @slots.size
 
+  // This ties the layout's claims, which name letters this way, to what `spell` claims.
+  claim identical(result, @shapes[@slots[at].shape])
+
   @shapes[@slots[at].shape]
 }
 
