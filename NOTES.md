@@ -34,6 +34,8 @@
 - The SVG's page is as wide as the board, and as high as the letters plus a margin above and below.
 - A letter's name is one Unicode character, and case matters. Wording with letters that the font
   lacks is refused, naming them all.
+- A font is refused if a letter's name is a space or a control character, or is U+FFFE or U+FFFF,
+  which an SVG can't hold.
 - Where two polygons of one letter overlap, the overlap is drawn as a hole.
 - An existing layout is replaced whole, or left alone if the wording is refused. `--out` can't be
   the font.

@@ -62,22 +62,47 @@ positions, draw in smaller units. Coordinates, and lengths other than the board'
 
 ## What's proved, and what's tested
 
-Proved, for every run that gives a layout or a refusal:
-- No point on a letter's outline is closer than the minimum to any point on another's, whether or
-  not they're neighbors.
-- Every letter is inside the margins, and starts and ends to the right of those before it.
-- The width that a refusal names is exact: that board and any wider one are accepted, and any
-  narrower one is refused.
-- Given how near each two letters may stand, no arrangement is narrower than that width.
-- Adding, subtracting, multiplying, dividing and comparing fractions rounds nothing. That reducing
-  one leaves no remainder is checked on every call.
-- The layout is saved only after the wording has been found to fit.
+The proofs run from the font's polygons and the typed wording to each letter's position. They hold
+for every run that gives a layout or a refusal.
 
-Only tested:
-- Areas are those of the right region. They're compared exactly with a separate model's, on
-  generated letters.
-- Two letters can't stand a unit nearer than the program allows.
-- The gaps are even: no unit could move from one gap to another that's more than a unit narrower.
-- Reading a font into edges and widths, looking up the wording, and writing the table and the SVG.
+**Proved**
+- A letter keeps the shape it was drawn in. The edges that are measured are the sides of the
+  polygons that are drawn, and its width runs from its leftmost corner to its rightmost.
+- The line has the font's letter for each one in the wording, in order, and all of its inner spaces.
+  It's fitted by the width and the lengths that were given.
+- No point on or inside a letter is closer than the minimum to any point on or inside another,
+  whether or not they're neighbors. Each letter could slide in from the right and keep that
+  distance, so none is in another's hole or hooked into it.
+- Every letter is inside the margins, and starts and ends to the right of those before it. The line
+  runs from margin to margin, and a single letter is centered.
+- No word space is squeezed: with the spaces taken out, the letters would still keep their distance
+  and their order.
+- The width that a refusal names is exact. That board and any wider one are accepted, and on a
+  narrower one no whole-number positions keep the rules above about distance, order, margins and
+  word spaces.
+- The gaps are even, by their measured mean widths less any word space. Any other way to fit the
+  letters that widens one gap cuts another down to that gap's width or less. Measuring the widths
+  is only tested.
+- Adding, subtracting, multiplying, dividing and comparing fractions rounds nothing.
+- The layout is saved only after the wording has been found to fit, and the SVG and the table are
+  made from the same positions.
 
-Overflow and indexes are checked at run time, and tested with every length at its limit.
+**Only tested**
+
+Most of these are compared exactly with a slow model, in src/model.tests, on random jobs that run
+through the whole command.
+- Areas, heights and mean gaps are those of the right region, between the right two letters. They're
+  compared on small letters, and with lengths up to their limits.
+- The table prints those numbers, and the SVG shows every corner where the table says, at full size.
+  Both are read back from the command's output, at small sizes and at the limits.
+- A spare unit goes to the leftmost of equal gaps.
+- Reading the options and the font's JSON, and the default depth and word space.
+- A failed save leaves the old layout or the new one.
+- Every run comes to an end.
+
+**Checked at run time**
+
+If one of these failed, the command would stop with an error, and not give a wrong answer.
+- Overflow and indexes, which are tested with every length at its limit.
+- Reducing a fraction leaves no remainder.
+- The gaps were sorted into the right order for their turns at the spare room.
