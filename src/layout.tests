@@ -135,3 +135,10 @@ test "signs in the sample font are spaced as the model spaces them" {
       == line.even_positions(board_width, job.rules.depth)
   }
 }
+
+test "a hyphen isn't drawn into a C, whose mouth counts only as far as the depth" {
+  // The C is 66 wide, and its mouth is 50 deep. The hyphen is 34 wide, and the D is 68.
+  spelled = spell(font.parse(sample_font), "C-D")
+  expect fit(spelled, Rules { ..usual, depth: 19 }, 199).positions == [0, 72, 131]
+  expect fit(spelled, Rules { ..usual, depth: 0 }, 188).positions == [0, 76, 120]
+}
