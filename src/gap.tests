@@ -1,7 +1,8 @@
+import arrays
 import ./letter { Letter, Point, max_length }
 import ./model
-import ./profile { profile }
-import ./shapes { Scribble }
+import ./profile { Side, profile }
+import ./shapes { GridLine, Scribble }
 
 fn area(first: Letter, second: Letter, step: Int, depth: Length) -> Fraction? {
   (try measure(profile(first, :right), profile(second, :left), depth)).area(step)
@@ -39,6 +40,44 @@ test "areas match a model that scans across the raw edges" (
 ) {
   (a, b, shallow) = (first.letter(), second.letter(), depth % 12)
   expect area(a, b, step, shallow) == model.area(a, b, step, shallow)
+}
+
+type Small = Int where 0 <= it <= 9
+
+// An open letter whose mouth starts at the height `floor`. Its arms are 20 or more long.
+data OpenLetter { floor: GridLine, opening: Small, lower_arm: Small, upper_arm: Small }
+
+// Draws the letter with the back of its mouth at these depths, counted from the shorter arm's tip.
+fn OpenLetter.facing(self, side: Side, backs: [Int; 3]) -> Letter {
+  (lower, upper, ceiling) = (20 + @lower_arm, 20 + @upper_arm, @floor + 2 + @opening)
+  [low, middle, high] = arrays.map(backs, back => min(lower, upper) - back)
+  corners = [
+    (0, @floor - 2),
+    (lower, @floor - 2),
+    (lower, @floor),
+    (low, @floor),
+    (middle, @floor + 1),
+    (high, ceiling),
+    (upper, ceiling),
+    (upper, ceiling + 2),
+    (0, ceiling + 2),
+  ]
+
+  Letter('C', [corners.map(((x, y)) => Point { x: side.outward * x, y })])
+}
+
+test "what lies beyond the depth in a mouth makes no difference, whatever faces it" (
+  open: OpenLetter,
+  neighbor: Scribble,
+  depth: Small,
+  beyond: [Small; 3],
+) {
+  (other, flat, deeper) =
+    (neighbor.letter(), [Int(depth); 3], arrays.map(beyond, more => depth + more))
+  expect area(open.facing(:right, deeper), other, step: 40, depth)
+    == area(open.facing(:right, flat), other, step: 40, depth)
+  expect area(other, open.facing(:left, deeper), step: 40, depth)
+    == area(other, open.facing(:left, flat), step: 40, depth)
 }
 
 type Far = Int where -max_length <= it <= max_length

@@ -107,7 +107,7 @@ pub fn shared_height(a: Letter, b: Letter) -> Int {
   var total = 0
   for i in 1..heights.size {
     middle = ratio(heights[i - 1] + heights[i], 2)
-    if width_at(a, b, 0, middle) is not none { total += heights[i] - heights[i - 1] }
+    if width_at(a, b, 0, 0, middle) is not none { total += heights[i] - heights[i - 1] }
   }
 
   total
@@ -115,7 +115,7 @@ pub fn shared_height(a: Letter, b: Letter) -> Int {
 
 // Between two cuts the width is linear, so two samples inside give its value at both ends.
 pub fn area(a: Letter, b: Letter, step: Int, depth: Int) -> Fraction? {
-  var cuts = cuts_of(a) + cuts_of(b)
+  var cuts = cuts_of(a, depth) + cuts_of(b, depth)
   cuts.sort_with((y, z) => y.is_below(z))
   cuts.dedup()
 
@@ -123,8 +123,8 @@ pub fn area(a: Letter, b: Letter, step: Int, depth: Int) -> Fraction? {
   for i in 1..cuts.size {
     height = cuts[i].sub(cuts[i - 1])
     third = height.div(whole(3))
-    low = width_at(a, b, step, cuts[i - 1].add(third)) else continue
-    high = width_at(a, b, step, cuts[i].sub(third)) else continue
+    low = width_at(a, b, step, depth, cuts[i - 1].add(third)) else continue
+    high = width_at(a, b, step, depth, cuts[i].sub(third)) else continue
     cells.push((height, low.add(low).sub(high), high.add(high).sub(low)))
   }
 
@@ -152,9 +152,18 @@ fn integral(width: Fraction, limit: Fraction) -> Fraction {
   width.mul(width).sub(excess.mul(excess)).div(whole(2))
 }
 
-// Returns the height of every corner, and of every point where two edges would cross if extended.
-fn cuts_of(letter: Letter) -> List<Fraction> {
+// Returns the height of every corner, of every point where two edges would cross if extended, and
+// of every point on an edge that's `depth` to the left or right of a corner.
+fn cuts_of(letter: Letter, depth: Int) -> List<Fraction> {
   var cuts = letter.edges.map(edge => whole(edge.start.y))
+  for x in letter.edges.flat_map(edge => [edge.start.x - depth, edge.start.x + depth]) {
+    for Edge { start, end } in letter.edges {
+      if min(start.x, end.x) < x < max(start.x, end.x) {
+        cuts.push(whole(start.y).add(ratio((x - start.x) * (end.y - start.y), end.x - start.x)))
+      }
+    }
+  }
+
   for e in letter.edges {
     for f in letter.edges {
       (ex, ey) = (e.end.x - e.start.x, e.end.y - e.start.y)
@@ -168,8 +177,20 @@ fn cuts_of(letter: Letter) -> List<Fraction> {
   cuts
 }
 
-fn width_at(a: Letter, b: Letter, step: Int, y: Fraction) -> Fraction? {
-  (try crossings(b, y).first()).add(whole(step)).sub(try crossings(a, y).last())
+// A corner below y and one above it are the lips of a mouth, which hides whatever is more than
+// `depth` behind both.
+fn width_at(a: Letter, b: Letter, step: Int, depth: Int, y: Fraction) -> Fraction? {
+  var left = try crossings(a, y).last(), right = try crossings(b, y).first()
+  for (below, above) in corners_around(a, y) { left = left.max(whole(min(below, above) - depth)) }
+  for (below, above) in corners_around(b, y) { right = right.min(whole(max(below, above) + depth)) }
+  right.add(whole(step)).sub(left)
+}
+
+// Pairs the x of each corner below the height y with that of each corner above it.
+fn corners_around(letter: Letter, y: Fraction) -> List<(Int, Int)> {
+  corners = letter.edges.map(edge => edge.start)
+  above = corners.filter(corner => y.is_below(whole(corner.y)))
+  corners.filter(corner => whole(corner.y).is_below(y)).flat_map(p => above.map(q => (p.x, q.x)))
 }
 
 // Returns each x at which the outline crosses the height y, from left to right.
