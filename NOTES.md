@@ -5,15 +5,22 @@
   seventh of a capital's height, seven times as far away. So what's evened out is each gap's area
   divided by the height over which its letters face each other. For letters of one height, that's
   the same as evening out the areas.
-- **From where is the depth measured?** From the narrowest point of the gap. Measuring from each
-  letter's bounding box would treat the parallel sides of A and V as if they were open letters.
+- **From where is the depth measured?** In a mouth, such as a C's or a K's, from the tip of the
+  shorter arm. The gap that's left then counts as at most the depth wider than its narrowest point.
+  Measuring from each letter's bounding box would treat the parallel sides of A and V as if they
+  were open letters. So a letter that's open on one side only has no mouth, and a full stop tucks
+  under a T, or a hyphen over an L's foot, whatever the depth.
+- **May a tight board push a letter past the depth into a mouth?** It may, since wording is refused
+  only if it can't fit. On the narrowest board for C-D, the hyphen is almost wholly inside the C.
+  What's past the depth counts against the gap's area, which can then be below zero. The alternative
+  is to refuse such a board.
 - **Does "fits the line to a signboard" mean fill it?** It's taken to. The letters keep their size,
   and the gaps grow until the line runs from margin to margin.
 
 ## Rules that must always hold
 1. No two letters come closer than the minimum, in any direction, even when they aren't next to
    each other in the word.
-2. Gap areas are exact.
+2. Gap areas are exact, and count nothing that's more than the depth inside an open letter's mouth.
 3. Every letter is on the board, inside the margins, in the order of the wording.
 4. Wording is refused only if it can't fit, and the width that I'm told it needs is the least that
    works.

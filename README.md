@@ -29,7 +29,7 @@ All lengths are whole numbers of the font's units.
 | `-o`, `--out` | Where to save the SVG | required |
 | `--margin` | Room at each end. The line fills the rest, so raise this to set it tighter | 0 |
 | `--minimum` | The least distance between any two letters, in any direction | 1 |
-| `--depth` | How far to look into an open letter such as C. At any height, a gap counts as at most this much wider than its narrowest | 1/6 of the font's tallest letter |
+| `--depth` | How far to look into an open letter such as C, from the tip of its shorter arm. A gap also counts as at most this much wider than its narrowest | 1/6 of the font's tallest letter |
 | `--space` | Extra room for each space in the wording | 1/3 of the font's tallest letter |
 
 It exits with 1 if the wording can't fit, 2 for a bad option, font or wording, and 3 if a file
@@ -39,9 +39,11 @@ can't be read or written.
 
 **Left** and **Right** are a letter's edges, measured from the board's left edge. The other columns
 describe the gap before it. **Height** is how much height the two letters share, and **Area** is the
-area between them over that height. **Mean gap** is the area divided by the height. That's what is
-evened out, after taking off any word **Space**. Mean gaps come within one unit of each other,
-unless the minimum or the letters' order holds one open. **Exact area** is the area before rounding.
+area between them over that height, as far as the depth. **Mean gap** is the area divided by the
+height. That's what is evened out, after taking off any word **Space**. Mean gaps come within one
+unit of each other, unless the minimum or the letters' order holds one open. **Exact area** is the
+area before rounding. An area can be below zero, where a tight board pushes a letter past the depth
+into an open one.
 
 ## Fonts
 

@@ -5,7 +5,7 @@ import ./profile { Side, profile }
 import ./shapes { GridLine, Scribble }
 
 fn area(first: Letter, second: Letter, step: Int, depth: Length) -> Fraction? {
-  (try measure(profile(first, :right), profile(second, :left), depth)).area(step)
+  (try measure(profile(first, :right, depth), profile(second, :left, depth), depth)).area(step)
 }
 
 test "upright sides leave a rectangle" {

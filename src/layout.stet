@@ -207,8 +207,8 @@ fn measure_gaps(wording: Wording, depth: Length) -> List<Gap> {
   claim result.size == wording.slots.size - 1
 
   Wording { shapes, slots } = wording
-  lefts = shapes.map(shape => profile(shape, :left))
-  rights = shapes.map(shape => profile(shape, :right))
+  lefts = shapes.map(shape => profile(shape, :left, depth))
+  rights = shapes.map(shape => profile(shape, :right, depth))
 
   var by_pair = Map<(Int, Int), Gap>(), gaps = List<Gap>()
   for i in 1..slots.size {

@@ -142,3 +142,10 @@ test "a hyphen isn't drawn into a C, whose mouth counts only as far as the depth
   expect fit(spelled, Rules { ..usual, depth: 19 }, 199).positions == [0, 72, 131]
   expect fit(spelled, Rules { ..usual, depth: 0 }, 188).positions == [0, 76, 120]
 }
+
+test "a gap is below zero where a tight board needs more of a mouth, and gets spare room first" {
+  (spelled, rules) = (spell(font.parse(sample_font), "C-D"), Rules { ..usual, depth: 19 })
+  tightest = fit(spelled, rules, 137)
+  expect tightest.positions == [0, 33, 69] and "{tightest.gaps[0].area(33)}" == "-224"
+  expect fit(spelled, rules, 137 + 16).positions == [0, 49, 85]
+}

@@ -18,12 +18,11 @@ type BoardWidth = Int where 1 <= it <= 50_000_000_000_000
 data Options {
   font: cli.File,  // a JSON file of polygon letters
   wording: Text,
-  width: BoardWidth,            // the board's width
-  out: cli.File,                // where to save the full-size layout, as SVG
-  margin: Length = 0,           // room to leave at each end of the board
+  width: BoardWidth,  // the board's width
+  out: cli.File,  // where to save the full-size layout, as SVG
+  margin: Length = 0,  // room to leave at each end of the board
   minimum: PositiveLength = 1,  // the least distance between any two letters
-  // how far to look past a gap's narrowest point (default: 1/6 of the tallest letter)
-  depth: Length?,
+  depth: Length?,  // how far to look into open letters (default: 1/6 of the tallest letter)
   space: Length?,  // extra room between words (default: 1/3 of the tallest letter)
 }
 

@@ -1,6 +1,6 @@
 // What one side of a letter looks like from its neighbor: how far it reaches out at each height.
 import ./fraction { Fraction, ratio, whole }
-import ./letter { Edge, Letter }
+import ./letter { Edge, Length, Letter }
 
 // On the left side, reach is measured leftward, so on both sides the outermost edge is the one with
 // the greatest reach.
@@ -18,8 +18,8 @@ pub fn Line.at(self, y: Fraction) -> Fraction { @at_zero.add(@slope.mul(y)) }
 pub data Piece { bottom: Fraction, top: Fraction, line: Line }
 
 // Returns the pieces from the bottom up. There are none at heights that the letter skips, as an i
-// does below its dot.
-pub fn profile(letter: Letter, side: Side) -> List<Piece> {
+// does below its dot. A mouth, such as a C's, is seen as no deeper than `depth`.
+pub fn profile(letter: Letter, side: Side, depth: Length) -> List<Piece> {
   var heights = letter.edges.map(edge => edge.start.y).sorted()
   heights.dedup()
 
@@ -27,10 +27,30 @@ pub fn profile(letter: Letter, side: Side) -> List<Piece> {
   for i in 1..heights.size {
     (bottom, top) = (heights[i - 1], heights[i])
     spanning = letter.edges.filter(edge => edge.bottom() <= bottom and top <= edge.top())
-    add_outermost(edit pieces, spanning.map(edge => line_of(edge, side)), whole(bottom), whole(top))
+    if spanning.is_empty() { continue }
+
+    var lines = spanning.map(edge => line_of(edge, side))
+    lines.push(Line {
+      at_zero: whole(lip_reach(letter, side, bottom, top) - depth),
+      slope: whole(0),
+    })
+
+    add_outermost(edit pieces, lines, whole(bottom), whole(top))
   }
 
   pieces
+}
+
+// Returns how far the letter reaches both below and above a band of heights. In a mouth, that's the
+// reach of the shorter lip. Anywhere else, the outline in the band reaches at least as far.
+fn lip_reach(letter: Letter, side: Side, bottom: Int, top: Int) -> Int {
+  var below = Int.min_value(), above = Int.min_value()
+  for Edge { start: corner, .. } in letter.edges {
+    if corner.y <= bottom { below = max(below, side.outward * corner.x) }
+    if corner.y >= top { above = max(above, side.outward * corner.x) }
+  }
+
+  min(below, above)
 }
 
 fn line_of(edge: Edge, side: Side) -> Line {
@@ -44,7 +64,7 @@ fn line_of(edge: Edge, side: Side) -> Line {
 fn add_outermost(edit pieces: List<Piece>, lines: [Line], bottom: Fraction, top: Fraction) {
   var from = bottom
   while from.is_below(top) {
-    leader = outermost_above(lines, from) else return
+    leader = outermost_above(lines, from)
     var to = top
     for line in lines {
       if leader.slope.is_below(line.slope) {
@@ -58,8 +78,8 @@ fn add_outermost(edit pieces: List<Piece>, lines: [Line], bottom: Fraction, top:
 }
 
 // Returns the line that reaches farthest just above the height y.
-fn outermost_above(lines: [Line], y: Fraction) -> Line? {
-  var leader = try lines.first()
+fn outermost_above(lines: [Line], y: Fraction) -> Line {
+  var leader = lines[0]
   for line in lines[1..] {
     (best, reach) = (leader.at(y), line.at(y))
     if best.is_below(reach) or (best == reach and leader.slope.is_below(line.slope)) {

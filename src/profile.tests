@@ -1,8 +1,8 @@
 import ./shapes
 
 // Lists each piece as its reach and height at both ends.
-fn outline(letter: Letter, side: Side) -> Text {
-  profile(letter, side)
+fn outline(letter: Letter, side: Side, depth: Length = 99) -> Text {
+  profile(letter, side, depth)
     .map(
       piece => "{piece.line.at(piece.bottom)},{piece.bottom} {piece.line.at(piece.top)},{piece.top}"
     )
@@ -12,6 +12,17 @@ fn outline(letter: Letter, side: Side) -> Text {
 test "a profile looks into an open letter, and ignores what's hidden" {
   expect outline(shapes.c(), :right) == "10,0 10,2; 2,2 2,8; 10,8 10,10"
   expect outline(shapes.c(), :left) == "0,0 0,10"
+}
+
+test "a mouth is seen as far as the depth, counted from its shorter lip" {
+  expect outline(shapes.c(), :right, depth: 3) == "10,0 10,2; 7,2 7,8; 10,8 10,10"
+  expect outline(shapes.draw("0,0 8,0 2,3 6,7 0,7"), :right, depth: 1)
+    == "8,0 5,3/2; 5,3/2 5,6; 5,6 6,7"
+}
+
+test "a slope or an overhang isn't a mouth" {
+  expect outline(shapes.a(), :right, depth: 0) == "10,0 5,10"
+  expect outline(shapes.t(), :right, depth: 0) == "6,0 6,8; 10,8 10,10"
 }
 
 test "the left side's reach is measured leftward" {
