@@ -86,8 +86,10 @@ for every run that gives a layout or a refusal.
   letters that widens one gap cuts another down to that gap's width or less. Measuring the widths
   is only tested.
 - Adding, subtracting, multiplying, dividing and comparing fractions rounds nothing.
-- The layout is saved only after the wording has been found to fit, and the SVG and the table are
-  made from the same positions.
+- The layout is saved only after the wording has been found to fit and `--out` has been found not to
+  be the font. No other file is changed.
+- A run that succeeds has saved a layout and printed a table, and both are made from the same
+  positions.
 
 **Only tested**
 

@@ -42,6 +42,19 @@ fn rules_for(options: Options, typeface: Font) -> Rules {
 fn run(options: Options) {
   // Wording that's refused leaves any earlier layout alone.
   claim before io.save_or_print(_, _) { layout.fit returned _ }
+  claim never uses files except [files.read, io.save_or_print]
+
+  // The layout is never saved over the font.
+  claim before io.save_or_print(saved, _) {
+    any io.is_same_file(font_path, out_path) returned false {
+      identical(font_path, options.font.path())
+        and saved is some(path)
+        and identical(path, out_path)
+    }
+  }
+
+  // A run that succeeds has saved a layout and printed a table.
+  claim if succeeds { io.save_or_print returned _ and io.write_stdout returned _ }
 
   // What's fitted is the wording that was asked for, by the lengths that were asked for.
   claim before wording.spell(typeface, text) {
