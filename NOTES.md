@@ -16,6 +16,13 @@
   is to refuse such a board.
 - **Does "fits the line to a signboard" mean fill it?** It's taken to. The letters keep their size,
   and the gaps grow until the line runs from margin to margin.
+- **What should overlapping polygons in one letter mean?** The overlap is drawn as a hole, with no
+  warning, but the letter is spaced as if it were solid. So an E made of four overlapping bars has
+  three pieces missing from its stem, and a polygon that's given twice isn't filled at all. The
+  alternatives are to refuse such a font, or to merge the polygons.
+- **How long can the wording be?** No limit is set. On a tight board, 2,000 letters take a second,
+  4,000 take 16 seconds and 8,000 take minutes. 20,000 need 1.6 GB, even to be refused. The
+  alternatives are to refuse long wording, or to compare each letter only with those near it.
 
 ## Rules that must always hold
 1. No two letters come closer than the minimum, in any direction, even when they aren't next to
@@ -43,6 +50,5 @@
   lacks is refused, naming them all.
 - A font is refused if a letter's name is a space or a control character, or is U+FFFE or U+FFFF,
   which an SVG can't hold.
-- Where two polygons of one letter overlap, the overlap is drawn as a hole.
 - An existing layout is replaced whole, or left alone if the wording is refused. `--out` can't be
   the font.

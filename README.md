@@ -35,6 +35,8 @@ All lengths are whole numbers of the font's units.
 It exits with 1 if the wording can't fit, 2 for a bad option, font or wording, and 3 if a file
 can't be read or written.
 
+It's meant for wording of up to about 2,000 letters, and slows down sharply beyond that.
+
 ## The table
 
 **Left** and **Right** are a letter's edges, measured from the board's left edge. The other columns
@@ -57,10 +59,11 @@ fonts/block.json has capitals that are 100 mm high. Your own font looks like thi
       }
     }
 
-A letter is a list of polygons, and a polygon inside another is a hole. A corner is `[x, y]` in
-whole units, with y running up from the baseline. `mm_per_unit` is 1 if it's left out. For finer
-positions, draw in smaller units. Coordinates, and lengths other than the board's, can be up to
-100,000,000.
+A letter is a list of polygons, and a polygon inside another is a hole. So is any overlap, so merge
+overlapping strokes into one outline first. A corner is `[x, y]` in whole units, with y running up
+from the baseline. `mm_per_unit` is 1 if it's left out, and has at most six decimal places. For
+finer positions, draw in smaller units. Coordinates, and lengths other than the board's, can be up
+to 100,000,000.
 
 ## What's proved, and what's tested
 
@@ -71,7 +74,7 @@ for every run that gives a layout or a refusal.
 - A letter keeps the shape it was drawn in. The edges that are measured are the sides of the
   polygons that are drawn, and its width runs from its leftmost corner to its rightmost.
 - The line has the font's letter for each one in the wording, in order, and all of its inner spaces.
-  It's fitted by the width and the lengths that were given.
+  It's fitted by the width, margin, minimum and word space that were given.
 - No point on or inside a letter is closer than the minimum to any point on or inside another,
   whether or not they're neighbors. Each letter could slide in from the right and keep that
   distance, so none is in another's hole or hooked into it.
@@ -95,10 +98,12 @@ for every run that gives a layout or a refusal.
 
 Most of these are compared exactly with a slow model, in src/model.tests, on random jobs that run
 through the whole command.
-- Areas, heights and mean gaps are those of the right region, between the right two letters. They're
-  compared on small letters, and with lengths up to their limits.
-- The table prints those numbers, and the SVG shows every corner where the table says, at full size.
-  Both are read back from the command's output, at small sizes and at the limits.
+- Areas, heights and mean gaps are those of the right region, between the right two letters, and go
+  no further into an open letter than the depth that was given. They're compared on small letters,
+  and with lengths up to their limits.
+- The table and a refusal print the numbers that were worked out, and the SVG shows every corner
+  where the table says, at full size. All are read back from the command's output, at small sizes
+  and at the limits.
 - A spare unit goes to the leftmost of equal gaps.
 - Reading the options and the font's JSON, and the default depth and word space.
 - A failed save leaves the old layout or the new one.
