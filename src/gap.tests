@@ -1,4 +1,3 @@
-import arrays
 import ./letter { Letter, Point, max_length }
 import ./model
 import ./profile { Side, profile }
@@ -48,16 +47,16 @@ type Small = Int where 0 <= it <= 9
 data OpenLetter { floor: GridLine, opening: Small, lower_arm: Small, upper_arm: Small }
 
 // Draws the letter with the back of its mouth at these depths, counted from the shorter arm's tip.
-fn OpenLetter.facing(self, side: Side, backs: [Int; 3]) -> Letter {
+fn OpenLetter.facing(self, side: Side, backs: [Int]) -> Letter {
   (lower, upper, ceiling) = (20 + @lower_arm, 20 + @upper_arm, @floor + 2 + @opening)
-  [low, middle, high] = arrays.map(backs, back => min(lower, upper) - back)
+  lip = min(lower, upper)
   corners = [
     (0, @floor - 2),
     (lower, @floor - 2),
     (lower, @floor),
-    (low, @floor),
-    (middle, @floor + 1),
-    (high, ceiling),
+    (lip - backs[0], @floor),
+    (lip - backs[1], @floor + 1),
+    (lip - backs[2], ceiling),
     (upper, ceiling),
     (upper, ceiling + 2),
     (0, ceiling + 2),
@@ -72,8 +71,7 @@ test "what lies beyond the depth in a mouth makes no difference, whatever faces 
   depth: Small,
   beyond: [Small; 3],
 ) {
-  (other, flat, deeper) =
-    (neighbor.letter(), [Int(depth); 3], arrays.map(beyond, more => depth + more))
+  (other, flat, deeper) = (neighbor.letter(), [Int(depth); 3], beyond.map(more => depth + more))
   expect area(open.facing(:right, deeper), other, step: 40, depth)
     == area(open.facing(:right, flat), other, step: 40, depth)
   expect area(other, open.facing(:left, deeper), step: 40, depth)
