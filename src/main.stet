@@ -44,10 +44,11 @@ fn run(options: Options) {
   claim before io.save_or_print(_, _) { layout.fit returned _ }
   claim never uses files except [files.read, io.save_or_print]
 
-  // The layout is never saved over the font.
+  // The layout is saved only to --out, and never over the font.
   claim before io.save_or_print(saved, _) {
     any io.is_same_file(font_path, out_path) returned false {
       identical(font_path, options.font.path())
+        and identical(out_path, options.out.path())
         and saved is some(path)
         and identical(path, out_path)
     }
