@@ -1,28 +1,10 @@
 # Notes
 
 ## Open questions about the spec
-- **What is "even" when letters differ in height?** Equal areas would push a full stop, which is a
-  seventh of a capital's height, seven times as far away. So what's evened out is each gap's area
-  divided by the height over which its letters face each other. For letters of one height, that's
-  the same as evening out the areas.
-- **From where is the depth measured?** In a mouth, such as a C's or a K's, from the tip of the
-  shorter arm. The gap that's left then counts as at most the depth wider than its narrowest point.
-  Measuring from each letter's bounding box would treat the parallel sides of A and V as if they
-  were open letters. So a letter that's open on one side only has no mouth, and a full stop tucks
-  under a T, or a hyphen over an L's foot, whatever the depth.
-- **May a tight board push a letter past the depth into a mouth?** It may, since wording is refused
-  only if it can't fit. On the narrowest board for C-D, the hyphen is almost wholly inside the C.
-  What's past the depth counts against the gap's area, which can then be below zero. The alternative
-  is to refuse such a board.
-- **Does "fits the line to a signboard" mean fill it?** It's taken to. The letters keep their size,
-  and the gaps grow until the line runs from margin to margin.
 - **What should overlapping polygons in one letter mean?** The overlap is drawn as a hole, with no
   warning, but the letter is spaced as if it were solid. So an E made of four overlapping bars has
   three pieces missing from its stem, and a polygon that's given twice isn't filled at all. The
   alternatives are to refuse such a font, or to merge the polygons.
-- **How long can the wording be?** No limit is set. On a tight board, 2,000 letters take a second,
-  4,000 take 16 seconds and 8,000 take minutes. 20,000 need 1.6 GB, even to be refused. The
-  alternatives are to refuse long wording, or to compare each letter only with those near it.
 
 ## Rules that must always hold
 1. No two letters come closer than the minimum, in any direction, even when they aren't next to

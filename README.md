@@ -35,7 +35,11 @@ All lengths are whole numbers of the font's units.
 It exits with 1 if the wording can't fit, 2 for a bad option, font or wording, and 3 if a file
 can't be read or written.
 
-It's meant for wording of up to about 2,000 letters, and slows down sharply beyond that.
+The depth doesn't limit tucking under or over one arm, so a full stop goes under a T, or a hyphen
+over an L's foot, whatever the depth.
+
+The wording can be any length, but the command is meant for up to about 2,000 letters, and slows
+down sharply beyond that.
 
 ## The table
 
