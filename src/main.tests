@@ -137,6 +137,93 @@ test "wording may begin with a hyphen after --" with scenarios {
   })
 }
 
+// The E, X, 4, I and k have strokes that overlap. The rest only touch, or have holes.
+const stroke_font = """
+  \{"letters": \{
+    "E": [[[0,0],[16,0],[16,100],[0,100]], [[0,0],[58,0],[58,16],[0,16]],
+      [[0,43],[52,43],[52,59],[0,59]], [[0,84],[58,84],[58,100],[0,100]]],
+    "X": [[[0,0],[18,0],[76,100],[58,100]], [[58,0],[76,0],[18,100],[0,100]]],
+    "4": [[[44,0],[60,0],[60,100],[44,100],[0,40],[0,24],[72,24],[72,40],[18,40],[44,76]]],
+    "I": [[[0,0],[16,0],[16,100],[0,100]], [[0,0],[16,0],[16,100],[0,100]]],
+    "k": [[[0,0],[10,0],[0,100]], [[9,5],[30,0],[30,10]]],
+    "F": [[[0,0],[16,0],[16,100],[0,100]], [[16,43],[52,43],[52,59],[16,59]],
+      [[16,84],[58,84],[58,100],[16,100]]],
+    "H": [[[0,0],[16,0],[16,100],[0,100]], [[16,42],[52,42],[52,58],[16,58]],
+      [[52,0],[68,0],[68,100],[52,100]]],
+    "Θ": [[[0,0],[70,0],[70,100],[0,100]], [[16,16],[54,16],[54,84],[16,84]],
+      [[16,42],[54,42],[54,58],[16,58]]],
+    "O": [[[0,0],[70,0],[70,100],[0,100],[0,0],[16,16],[16,84],[54,84],[54,16],[16,16]]],
+    "/": [[[0,0],[20,0],[20,50],[0,50]], [[20,50],[40,50],[40,100],[20,100]]]
+  }}
+  """
+
+fn overlap_refusal(names: Str) -> CommandResult {
+  refusal(2, "strokes overlap in {names}: merge them into one outline")
+}
+
+test "a letter whose strokes overlap is refused, and the earlier layout is left alone"
+    with scenarios {
+  (text, width, named) =
+    each(("FEE", 300, `"E"`), ("I", 100, `"I"`), ("44", 300, `"4"`), ("k", 100, `"k"`))
+  with_tool(() => {
+    write_file("strokes.json", stroke_font)
+    write_file("sign.svg", "earlier")
+    expect sign("strokes.json {text} --width {width}") == overlap_refusal(named)
+    expect read_file("sign.svg") == "earlier"
+  })
+}
+
+test "overlaps are reported after missing letters, and before a narrow board" with scenarios {
+  with_tool(() => {
+    write_file("strokes.json", stroke_font)
+    expect sign("strokes.json XFEZ --width 10") == refusal(2, `the font has no "Z"`)
+    expect sign("strokes.json XFEX --width 10") == overlap_refusal(`"X", "E"`)
+    expect read_file("sign.svg") is none
+  })
+}
+
+test "strokes may touch, and letters that aren't used may overlap" with scenarios {
+  (text, width, rows) = each(
+    (
+      "FH",
+      160,
+      """
+        F          0     58
+        H         92    160      0     100     45.84  4584.00  4584
+        """,
+    ),
+    (
+      "HΘ",
+      170,
+      """
+        H          0     68
+        Θ        100    170      0     100     32.00  3200.00  3200
+        """,
+    ),
+    (
+      "O/O",
+      240,
+      """
+        O          0     70
+        /        100    140      0     100     38.00  3800.00  3800
+        O        170    240      0     100     38.00  3800.00  3800
+        """,
+    ),
+  )
+
+  expected = """
+    Width {width}, margin 0, minimum 1, depth 16. One unit is 1 mm.
+
+    Letter  Left  Right  Space  Height  Mean gap     Area  Exact area
+    {rows}
+
+    """
+  with_tool(() => {
+    write_file("strokes.json", stroke_font)
+    expect sign("strokes.json {text} --width {width}") == CommandResult { stdout: expected }
+  })
+}
+
 data Unit { millimeters: Text, millionths: Int }
 
 const units: List<Unit> = [
