@@ -2,7 +2,7 @@
 import random
 import ./font { Font }
 import ./layout { Rules }
-import ./letter { Letter, Point, is_flat }
+import ./letter { Letter, Point, is_flat, max_length }
 import ./shapes { font_of }
 
 // The drawings are as the sign maker gives them, before they're moved to x = 0.
@@ -49,3 +49,54 @@ fn random_drawing(edit rng: random.Rng, reach: Int) -> List<List<Point>> {
 }
 
 pub fn Job.font(self) -> Font { font_of(@drawings.map((name, drawn) => Letter(name, drawn))) }
+
+// Draws on a tiny grid, so that polygons often touch, nest or cover just the same area. Half of the
+// letters are then stretched and slanted to near the largest size, where one corner may be nudged.
+pub fn random_strokes(edit rng: random.Rng) -> List<List<Point>> {
+  var polygons = List<List<Point>>()
+  for _ in 0..rng.between(1, 4) { polygons.push(random_stroke(edit rng, polygons)) }
+  if rng.chance(0.5) { return polygons }
+
+  (scale, slant) = (max_length / 8 - rng.between(1, 999), rng.between(0, max_length / 9))
+  for edit corners in polygons {
+    for edit p in corners {
+      p = Point { x: scale * p.x + slant * p.y, y: scale * p.y - slant * p.x }
+    }
+  }
+
+  if rng.chance(0.5) { polygons[0][0].x += rng.between(-1, 1) }
+  polygons
+}
+
+fn random_stroke(edit rng: random.Rng, earlier: [List<Point>]) -> List<Point> {
+  loop {
+    var corners = random_loop(edit rng, earlier)
+    if rng.chance(0.2) {
+      // A seam runs to a second loop and back.
+      second = random_loop(edit rng, earlier + [corners])
+      corners = corners + [corners[0]] + second + [second[0]]
+    }
+
+    if not is_flat(corners) { return corners }
+  }
+}
+
+// Returns a box, a scribble, or an earlier polygon that may have lost a corner.
+fn random_loop(edit rng: random.Rng, earlier: [List<Point>]) -> List<Point> {
+  var corners = List<Point>()
+  for _ in 0..rng.between(3, 5) {
+    corners.push(Point { x: rng.between(-3, 3), y: rng.between(-3, 3) })
+  }
+
+  if rng.chance(0.6) {
+    (p, q) = (corners[0], corners[1])
+    corners = [p, Point { x: q.x, y: p.y }, q, Point { x: p.x, y: q.y }]
+  } else if rng.chance(0.5) and rng.choice(earlier) is some(original) {
+    corners = original
+    if corners.size > 3 and rng.chance(0.7) { corners.remove(rng.below(corners.size)) }
+  }
+
+  if rng.chance(0.5) { corners.reverse() }
+  first = rng.below(corners.size)
+  corners[first..] + corners[..first]
+}

@@ -2,10 +2,11 @@
 import random
 import server/scenarios { CommandResult, check_all_or_nothing, read_file, run_command, write_file }
 import ./fraction { whole }
-import ./jobs { Job, random_job }
+import ./jobs { Job, random_job, random_strokes }
 import ./letter { Point, max_length }
 import ./model
 import ./shapes { are_too_close }
+import ./stroke_model { strokes_overlap }
 
 const half_mm_font = """
   \{"mm_per_unit": 0.5, "letters": \{
@@ -391,4 +392,26 @@ test "the table and the layout are exact when every length is at its limit" with
 
   (unit, spare) = (units[each(0..units.size)], each(0, 1, widest_board))
   with_tool(() => check_large_job(job, unit, spare))
+}
+
+test "random wording is refused just if it uses a letter whose strokes overlap" (seed: u64)
+    with scenarios {
+  with_tool(() => {
+    var rng = random.new(seed)
+    var job = random_job(edit rng, reach: 12)
+    for name in job.drawings.keys() {
+      if rng.chance(0.7) { job.drawings[name] = random_strokes(edit rng) }
+    }
+
+    used = Set.of(job.text.char_list()).keys().filter(name => name != ' ')
+    overlapping = used.filter(name => strokes_overlap(job.drawings[name]))
+    write_file("sign.svg", "earlier")
+    outcome = job.run(units[0], widest_board)
+    if overlapping.is_empty() {
+      expect outcome.exit_code == 0 and read_file("sign.svg") != "earlier"
+    } else {
+      expect outcome == overlap_refusal(overlapping.map(name => "\"{name}\"").join(", "))
+      expect read_file("sign.svg") == "earlier"
+    }
+  })
 }
