@@ -4,15 +4,20 @@ import ./font { Font }
 import ./layout { Rules }
 import ./letter { Letter, Point, is_flat, max_length }
 import ./shapes { font_of }
+import ./stroke_model { strokes_overlap }
 
 // The drawings are as the sign maker gives them, before they're moved to x = 0.
 pub data Job { drawings: Map<Char, List<List<Point>>>, text: Text, rules: Rules }
 
-// No coordinate is farther from 0 than `reach`.
-pub fn random_job(edit rng: random.Rng, reach: Int) -> Job {
+// No coordinate is farther from 0 than `reach`. The command refuses strokes that overlap, though
+// the modules that space letters can take them.
+pub fn random_job(edit rng: random.Rng, reach: Int, may_overlap: Bool = true) -> Job {
   names = ['a', 'b', 'é', '<']
   var drawings = Map<Char, List<List<Point>>>(), text = ""
-  for name in names { drawings[name] = random_drawing(edit rng, reach) }
+  for name in names {
+    drawings[name] = random_drawing(edit rng, reach, may_overlap)
+  }
+
   for _ in 0..rng.between(1, 7) {
     text.add(" ".repeat(max(rng.between(-5, 2), 0)))
     text.push_char(names[rng.below(names.size)])
@@ -31,7 +36,7 @@ pub fn random_job(edit rng: random.Rng, reach: Int) -> Job {
 
 // Half of the polygons are small marks. Those tuck under their neighbors, so that letters which
 // aren't next to each other meet, and they often share no height.
-fn random_drawing(edit rng: random.Rng, reach: Int) -> List<List<Point>> {
+fn random_drawing(edit rng: random.Rng, reach: Int, may_overlap: Bool) -> List<List<Point>> {
   var polygons = List<List<Point>>()
   count = if rng.chance(0.2) { rng.between(3, 5) } else { rng.between(1, 2) }
   while polygons.size < count {
@@ -42,7 +47,8 @@ fn random_drawing(edit rng: random.Rng, reach: Int) -> List<List<Point>> {
       corners.push(Point { x: left + rng.between(0, size), y: bottom + rng.between(0, size) })
     }
 
-    if not is_flat(corners) { polygons.push(corners) }
+    if is_flat(corners) { continue }
+    if may_overlap or not strokes_overlap(polygons + [corners]) { polygons.push(corners) }
   }
 
   polygons

@@ -86,13 +86,13 @@ pub fn Letter.new(name: Char, drawn: [List<Point>]) -> Letter {
 }
 
 // Returns the least and the greatest of one coordinate.
-fn extent(polygons: [List<Point>], coordinate: fn(Point) -> Int) -> (Int, Int) {
+pub fn extent(polygons: [List<Point>], coordinate: fn(Point) -> Int) -> (Int, Int) {
   values = polygons.flat_map(corners => corners.map(coordinate))
   (some(least), some(greatest)) = (values.min(), values.max()) else panic("a letter has corners")
   (least, greatest)
 }
 
-fn edges_around(corners: [Point]) -> List<Edge> {
+pub fn edges_around(corners: [Point]) -> List<Edge> {
   List.filled_by(corners.size, i => Edge {
     start: corners[i],
     end: corners[(i + 1) % corners.size],

@@ -85,6 +85,7 @@ fn run(options: Options) {
   if io.is_same_file(options.font.path(), options.out.path()) { fail OverwritesFont {} }
 
   spelled = wording.spell(typeface, options.wording)
+  spelled.check_strokes()
   fitted = layout.fit(spelled, rules_for(options, typeface), options.width)
   io.save_or_print(options.out.path(), add => add(drawing.svg(fitted, typeface.mm_per_unit)))
   io.write_stdout(report.spacing_table(fitted, typeface.mm_per_unit))

@@ -335,7 +335,7 @@ test "a random job's refusal, table and layout all agree with the model" (seed: 
     with scenarios {
   with_tool(() => {
     var rng = random.new(seed)
-    job = random_job(edit rng, reach: 12)
+    job = random_job(edit rng, reach: 12, may_overlap: false)
     (line, unit) = (model.line(job), units[rng.below(units.size)])
     least = line.least_width()
     if least > 1 {
@@ -374,7 +374,7 @@ test "the table and the layout are exact for random jobs of the largest size" (s
     with scenarios {
   with_tool(() => {
     var rng = random.new(seed)
-    job = random_job(edit rng, reach: max_length)
+    job = random_job(edit rng, reach: max_length, may_overlap: false)
     spare = [0, rng.below(10 * max_length), widest_board][rng.below(3)]
     check_large_job(job, units[rng.below(units.size)], spare)
   })

@@ -2,6 +2,7 @@
 import json
 import ./font { Font }
 import ./letter { Letter }
+import ./strokes
 
 // A letter that's repeated has one entry in `shapes`, so that its outline is only studied once.
 pub data Wording { shapes: List<Letter>, slots: List<Slot> }
@@ -10,14 +11,17 @@ pub data Wording { shapes: List<Letter>, slots: List<Slot> }
 // One letter of the line. `spaces` counts all the word spaces between it and the first letter.
 pub data Slot { shape: Size, spaces: Size }
 
-pub type BadWording = blank | missing(List<Char>)
+pub type BadWording = blank | missing(List<Char>) | overlapping(List<Char>)
 
 pub fn BadWording.message(self) -> Text {
   match self {
     :blank => "the wording has no letters"
-    :missing(names) => "the font has no {names.map(name => json.quote("{name}")).join(", ")}"
+    :missing(names) => "the font has no {quoted(names)}"
+    :overlapping(names) => "strokes overlap in {quoted(names)}: merge them into one outline"
   }
 }
+
+fn quoted(names: [Char]) -> Text { names.map(name => json.quote("{name}")).join(", ") }
 
 // Says that the slots hold the font's letter for each name that isn't a space, in order. So the
 // letter in slot i comes after i letters and that slot's spaces.
@@ -68,6 +72,12 @@ pub fn spell(font: Font, text: Str) -> Wording {
   if not missing.is_empty() { fail BadWording.missing(missing.keys()) }
   if slots.is_empty() { fail BadWording.blank }
   Wording { shapes, slots }
+}
+
+// Refuses wording that uses a letter whose strokes overlap, since it would be cut with holes.
+pub fn Wording.check_strokes(self) {
+  names = @shapes.filter(shape => strokes.overlap(shape)).map(shape => shape.name)
+  if not names.is_empty() { fail BadWording.overlapping(names) }
 }
 
 pub fn Wording.letter(self, at: Int) -> read Letter {

@@ -1,0 +1,127 @@
+// Finds out whether a letter's strokes overlap, which would leave holes in the layout.
+//
+// Every area that outlines enclose has one of their edges on its right, and that edge isn't level.
+// So a walk up the left side of each such edge passes through all of those areas, however small.
+import ./letter { Edge, Letter, Point, edges_around, extent }
+
+// Says whether one polygon goes round some area more than once, or two share some area and neither
+// is a hole in the other.
+pub fn overlap(letter: Letter) -> Bool {
+  var earlier = List<Stroke>()
+  for corners in letter.polygons {
+    stroke = Stroke.of(corners) else return true
+    if earlier.any(other => clash(other, stroke)) { return true }
+    earlier.push(stroke)
+  }
+
+  false
+}
+
+// A polygon that goes round no area more than once.
+data Stroke { edges: List<Edge>, walks: List<Walk>, xs: (Int, Int), ys: (Int, Int) }
+
+// An edge that's turned to run upward, and how its own polygon goes round the area to its left.
+data Walk { path: Edge, stretches: List<Stretch> }
+
+// Returns none if the polygon goes round some area more than once.
+fn Stroke.of(corners: List<Point>) -> Stroke? {
+  edges = edges_around(corners)
+  var walks = List<Walk>()
+  for Edge { start, end } in edges {
+    if start.y == end.y { continue }
+    path = if start.y < end.y { Edge { start, end } } else { Edge { start: end, end: start } }
+    stretches = stretches_beside(path, edges)
+    if stretches.any(stretch => stretch.turns.abs() > 1) { return none }
+    walks.push(Walk { path, stretches })
+  }
+
+  Stroke { edges, walks, xs: extent([corners], p => p.x), ys: extent([corners], p => p.y) }
+}
+
+fn clash(a: Stroke, b: Stroke) -> Bool {
+  if are_apart(a.xs, b.xs) or are_apart(a.ys, b.ys) { return false }
+
+  (from_a, from_b) = (survey(a, b), survey(b, a))
+  a_sticks_out = from_a.only_own or from_b.only_other
+  b_sticks_out = from_b.only_own or from_a.only_other
+
+  // If just one sticks out, the other is a hole in it. If neither does, they cover the same area.
+  (from_a.both or from_b.both) and a_sticks_out == b_sticks_out
+}
+
+fn are_apart(a: (Int, Int), b: (Int, Int)) -> Bool { a.1 <= b.0 or b.1 <= a.0 }
+
+// The kinds of area that one stroke's walks pass through, by which of two strokes cover them.
+data Survey { only_own: Bool = false, only_other: Bool = false, both: Bool = false }
+
+fn survey(own: Stroke, other: Stroke) -> Survey {
+  var found = Survey {}
+  for Walk { path, stretches: ours } in own.walks {
+    theirs = stretches_beside(path, other.edges)
+    var i = 0, j = 0
+    while i < ours.size and j < theirs.size {
+      match (ours[i].turns != 0, theirs[j].turns != 0) {
+        (true, true) => found.both = true
+        (true, false) => found.only_own = true
+        (false, true) => found.only_other = true
+        (false, false) => {}
+      }
+
+      (our_end, their_end) = (ours[i].end, theirs[j].end)
+      if not their_end.is_before(our_end) { i += 1 }
+      if not our_end.is_before(their_end) { j += 1 }
+    }
+  }
+
+  found
+}
+
+// A place along a path, as the exact share `part / whole` of its length.
+data Place { part: Int, whole: Int } where whole > 0
+
+fn Place.is_before(self, other: Place) -> Bool {
+  i128(@part) * other.whole < i128(other.part) * @whole
+}
+
+// A part of a walk, of some length, and how many times a polygon goes round the area beside it. The
+// sign of `turns` says which way.
+data Stretch { end: Place, turns: Int }
+
+// A place where an outline crosses a walk, and what that adds to the turns.
+data Crossing { at: Place, change: Int }
+
+// Splits the walk wherever the outline crosses it. The walk is just to the left of the path, so a
+// corner that's exactly in line with the path is on its right.
+fn stretches_beside(path: Edge, outline: [Edge]) -> List<Stretch> {
+  var turns = 0, crossings = List<Crossing>()
+  for edge in outline {
+    (from, to) = (leftward(path, edge.start), leftward(path, edge.end))
+    if (from > 0) == (to > 0) { continue }
+
+    // Far enough back along the path's line, the outline goes round nothing.
+    change = (to - from).sign()
+    at = Place { part: change * leftward(edge, path.start), whole: (to - from).abs() }
+    if at.part <= 0 {
+      turns += change
+    } else if at.part < at.whole {
+      crossings.push(Crossing { at, change })
+    }
+  }
+
+  crossings.sort_with((a, b) => a.at.is_before(b.at))
+  var stretches = List<Stretch>()
+  for i, Crossing { at, change } in crossings {
+    // There's no area between two crossings at the same place.
+    if i == 0 or crossings[i - 1].at.is_before(at) { stretches.push(Stretch { end: at, turns }) }
+    turns += change
+  }
+
+  stretches.push(Stretch { end: Place { part: 1, whole: 1 }, turns })
+  stretches
+}
+
+// Returns how far the point is to the left of the edge's line, multiplied by the edge's length.
+fn leftward(edge: Edge, point: Point) -> Int {
+  Edge { start, end } = edge
+  (end.x - start.x) * (point.y - start.y) - (end.y - start.y) * (point.x - start.x)
+}
