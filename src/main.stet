@@ -7,6 +7,7 @@ import ./font { BadFont, Font }
 import ./layout { Rules, TooWide }
 import ./letter { Length, PositiveLength }
 import ./report
+import ./strokes
 import ./wording { BadWording }
 
 // A board may be far wider than any other length, so that the width named in a refusal can be
@@ -54,6 +55,20 @@ fn run(options: Options) {
     }
   }
 
+  // No letter whose strokes overlap is drawn.
+  claim before drawing.svg(drawn, _) {
+    every at in 0..drawn.positions.size { not strokes.overlap(drawn.wording.letter(at)) }
+  }
+
+  // Only the wording's letters are checked, once none is missing, and before the board's width is.
+  claim before wording.Wording.check_strokes(checked) {
+    any wording.spell(_, _) returned looked_up { identical(looked_up, checked) }
+  }
+
+  claim before layout.fit(spelled, _, _) {
+    every shape in spelled.shapes { not strokes.overlap(shape) }
+  }
+
   // A run that succeeds has saved a layout and printed a table.
   claim if succeeds { io.save_or_print returned _ and io.write_stdout returned _ }
 
@@ -87,7 +102,8 @@ fn run(options: Options) {
   spelled = wording.spell(typeface, options.wording)
   spelled.check_strokes()
   fitted = layout.fit(spelled, rules_for(options, typeface), options.width)
-  io.save_or_print(options.out.path(), add => add(drawing.svg(fitted, typeface.mm_per_unit)))
+  page = drawing.svg(fitted, typeface.mm_per_unit)
+  io.save_or_print(options.out.path(), add => add(page))
   io.write_stdout(report.spacing_table(fitted, typeface.mm_per_unit))
 }
 

@@ -37,10 +37,18 @@ spec fn spells(shapes: [Letter], slots: [Slot], font: Font, names: [Char]) -> Bo
     }
 }
 
+// Says that `shapes` has nothing but the line's letters, and so none of the rest of the font.
+spec fn all_are_used(shapes: [Letter], slots: [Slot]) -> Bool {
+  every shape in 0..shapes.size {
+    any slot in slots { slot.shape == shape }
+  }
+}
+
 // Spaces at either end are ignored.
 pub fn spell(font: Font, text: Str) -> Wording {
   spec typed = text.trim_chars(" ").char_list()
   claim if succeeds { spells(result.shapes, result.slots, font, typed) }
+  claim if succeeds { all_are_used(result.shapes, result.slots) }
   claim succeeds
     == (typed.any(name => name != ' ') and typed.all(name => name == ' ' or font.letters.has(name)))
 
@@ -54,6 +62,7 @@ pub fn spell(font: Font, text: Str) -> Wording {
     invariant missing.is_empty()
       == every k in 0..at { names[k] == ' ' or font.letters.has(names[k]) }
     invariant every slot in slots { slot.spaces <= spaces and slot.shape < shapes.size }
+    invariant all_are_used(shapes, slots)
     invariant if missing.is_empty() {
       slots.size + spaces == at and spells(shapes, slots, font, names[..at])
     }
@@ -76,6 +85,8 @@ pub fn spell(font: Font, text: Str) -> Wording {
 
 // Refuses wording that uses a letter whose strokes overlap, since it would be cut with holes.
 pub fn Wording.check_strokes(self) {
+  claim succeeds == every shape in @shapes { not strokes.overlap(shape) }
+
   names = @shapes.filter(shape => strokes.overlap(shape)).map(shape => shape.name)
   if not names.is_empty() { fail BadWording.overlapping(names) }
 }
