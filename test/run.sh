@@ -44,3 +44,34 @@ awk 'BEGIN {
 }' > curves.json
 fit_tightly curves.json 2345678998765432 --minimum 100
 expect_letters 16
+
+echo "a letter of 4,000 corners and 900 holes, with and without one that's out of place"
+bulbs() {
+  awk -v last_x="$1" 'BEGIN {
+    printf "{\"letters\": {\"O\": [["
+    for (i = 0; i < 4000; i++) {
+      angle = 6.283185 * i / 4000
+      printf "%s[%d,%d]", (i > 0 ? "," : ""), 100000000 * cos(angle), 100000000 * sin(angle)
+    }
+    printf "]"
+    for (i = 0; i < 900; i++) {
+      x = (i < 899 ? (i % 30 - 15) * 4000000 : last_x)
+      y = (int(i / 30) - 15) * 4000000
+      printf ",[[%d,%d],[%d,%d],[%d,%d]]", x, y, x + 4000000, y, x, y + 4000000
+    }
+    print "]}}"
+  }' > bulbs.json
+}
+
+bulbs 56000000
+fit_tightly bulbs.json OO
+expect_letters 2
+
+bulbs 55999999
+cp sign.svg earlier.svg
+code=0
+"$PROGRAM" bulbs.json OO --width 1000000000 -o sign.svg > table 2> refusal || code=$?
+test "$code" = 2
+test ! -s table
+test "$(cat refusal)" = 'signspace: strokes overlap in "O": merge them into one outline'
+cmp sign.svg earlier.svg
