@@ -1,10 +1,12 @@
 # Notes
 
 ## Open questions about the spec
-- **What should overlapping polygons in one letter mean?** The overlap is drawn as a hole, with no
-  warning, but the letter is spaced as if it were solid. So an E made of four overlapping bars has
-  three pieces missing from its stem, and a polygon that's given twice isn't filled at all. The
-  alternatives are to refuse such a font, or to merge the polygons.
+- **Do two loops of one polygon cancel out if they run opposite ways?** They're taken to, since
+  that's what makes an O with a seam acceptable. So a + drawn as one polygon, with one bar clockwise
+  and the other anticlockwise, is accepted, and has a hole in its middle. And an O with a seam whose
+  two loops run the same way is refused, though it would be drawn properly, since it goes round its
+  middle twice. The alternative is to split a polygon at its seams, and judge the loops as separate
+  polygons.
 
 ## Rules that must always hold
 1. No two letters come closer than the minimum, in any direction, even when they aren't next to
@@ -15,6 +17,9 @@
    works.
 5. The gaps are even: none is left narrow while it could take room from a wider one.
 6. The layout is full size, and shows the letters where the table says they are.
+7. No layout is saved with a letter whose strokes overlap, as README.md defines that.
+8. The check for overlaps changes no table, layout or refusal for wording whose letters don't
+   overlap.
 
 ## Other rules that a user would notice
 - Each letter starts and ends at least a unit to the right of the one before, so a full stop never
@@ -32,5 +37,6 @@
   lacks is refused, naming them all.
 - A font is refused if a letter's name is a space or a control character, or is U+FFFE or U+FFFF,
   which an SVG can't hold.
+- Only area decides whether a polygon is a hole, so a seam or a spike of no width may stick out.
 - An existing layout is replaced whole, or left alone if the wording is refused. `--out` can't be
   the font.

@@ -63,11 +63,30 @@ fonts/block.json has capitals that are 100 mm high. Your own font looks like thi
       }
     }
 
-A letter is a list of polygons, and a polygon inside another is a hole. So is any overlap, so merge
-overlapping strokes into one outline first. A corner is `[x, y]` in whole units, with y running up
-from the baseline. `mm_per_unit` is 1 if it's left out, and has at most six decimal places. For
-finer positions, draw in smaller units. Coordinates, and lengths other than the board's, can be up
-to 100,000,000.
+A letter is a list of polygons, and a polygon inside another is a hole. A corner is `[x, y]` in
+whole units, with y running up from the baseline. `mm_per_unit` is 1 if it's left out, and has at
+most six decimal places. For finer positions, draw in smaller units. Coordinates, and lengths other
+than the board's, can be up to 100,000,000.
+
+### Strokes can't overlap
+
+An overlap would be cut as a hole, so wording that uses such a letter is refused, with exit code 2,
+and any existing layout is left alone. Nothing is merged for you.
+
+    signspace: strokes overlap in "X", "E": merge them into one outline
+
+A letter's strokes overlap if either of these is so:
+- Two of its polygons share some area, however little, and neither is a hole in the other. A hole
+  lies wholly inside the other polygon, touching its outline or not, and is smaller. So two polygons
+  that cover just the same area overlap.
+- One polygon goes round some area more than once.
+
+Touching isn't overlapping. Bars may meet along a side or at a corner, and a hole may hold an
+island. A polygon can be drawn either way round. An O can be one polygon with a seam, if its inner
+loop runs the opposite way to its outer one.
+
+Letters that the font lacks are reported ahead of this, and this ahead of a board that's too narrow.
+Letters that the wording doesn't use aren't checked.
 
 ## What's proved, and what's tested
 
@@ -93,6 +112,9 @@ for every run that gives a layout or a refusal.
   letters that widens one gap cuts another down to that gap's width or less. Measuring the widths
   is only tested.
 - Adding, subtracting, multiplying, dividing and comparing fractions rounds nothing.
+- No letter in which an overlap is found is drawn, and only the wording's own letters can get it
+  refused for one. They're checked once none is missing, and before the board's width is. Finding
+  the overlaps is only tested.
 - The layout is saved only after the wording has been found to fit and `--out` has been found not to
   be the font. No other file is changed.
 - A run that succeeds has saved a layout and printed a table, and both are made from the same
@@ -108,6 +130,9 @@ through the whole command.
 - The table and a refusal print the numbers that were worked out, and the SVG shows every corner
   where the table says, at full size. All are read back from the command's output, at small sizes
   and at the limits.
+- An overlap is found in just the letters that have one, and the refusal names each once, in order.
+  That's compared with a model of its own, in src/stroke_model.tests, on letters whose polygons
+  cross, touch and nest, at small sizes and near the limits.
 - A spare unit goes to the leftmost of equal gaps.
 - Reading the options and the font's JSON, and the default depth and word space.
 - A failed save leaves the old layout or the new one.

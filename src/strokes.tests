@@ -56,6 +56,11 @@ test "a polygon may have a seam, or cross itself, if it goes round nothing twice
   expect not verdict("{square} / 2,2 5,2 12,2 5,2 5,5")  // What sticks out has no area.
 }
 
+test "two loops of one polygon cancel out if they run opposite ways, even where they cross" {
+  expect not verdict("0,4 9,4 9,5 0,5 0,4 4,0 4,9 5,9 5,0 4,0")
+  expect verdict("0,4 9,4 9,5 0,5 0,4 4,0 5,0 5,9 4,9 4,0")
+}
+
 test "the thinnest overlap is found, in a letter of the largest size" {
   // Each tip is less than a hundred millionth of a unit from the slope, one on either side of it.
   n = max_length
