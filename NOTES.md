@@ -1,25 +1,24 @@
 # Notes
 
 ## Open questions about the spec
-- **Do two loops of one polygon cancel out if they run opposite ways?** They're taken to, since
-  that's what makes an O with a seam acceptable. So a + drawn as one polygon, with one bar clockwise
-  and the other anticlockwise, is accepted, and has a hole in its middle. And an O with a seam whose
-  two loops run the same way is refused, though it would be drawn properly, since it goes round its
-  middle twice. The alternative is to split a polygon at its seams, and judge the loops as separate
-  polygons.
+None.
 
 ## Rules that must always hold
-1. No two letters come closer than the minimum, in any direction, even when they aren't next to
-   each other in the word.
+1. No two letters on the sign come closer than the minimum, in any direction, even when they aren't
+   next to each other in the word, or are on different lines.
 2. Gap areas are exact, and count nothing that's more than the depth inside an open letter's mouth.
-3. Every letter is on the board, inside the margins, in the order of the wording.
-4. Wording is refused only if it can't fit, and the width that I'm told it needs is the least that
-   works.
-5. The gaps are even: none is left narrow while it could take room from a wider one.
-6. The layout is full size, and shows the letters where the table says they are.
+3. Every letter is on the board, inside all four margins, in the order of the wording.
+4. Wording is refused only if it can't fit, and the width or height that I'm told it needs is the
+   least that works. `--gap` and `--leading` never cause a refusal for size.
+5. A line's gaps are even: none is left narrow while it could take room from a wider one.
+6. The layout is full size, and shows the letters where the tables say they are.
 7. No layout is saved with a letter whose strokes overlap, as README.md defines that.
 8. The check for overlaps changes no table, layout or refusal for wording whose letters don't
    overlap.
+9. The lines match: no mean gap is below the sign's gap, and a line is longer than that needs only
+   if it couldn't take one more.
+10. Lines never interlock: each one's lowest point is at least the minimum above the next one's
+    highest.
 
 ## Other rules that a user would notice
 - Each letter starts and ends at least a unit to the right of the one before, so a full stop never
@@ -27,12 +26,15 @@
 - A letter is only put where it could slide in from the right, so never inside or hooked into
   another.
 - A word space is never squeezed, and counts toward the width that's needed. Spaces at either end of
-  the wording are ignored.
+  a line are ignored.
+- Only a line feed starts a new line. A carriage return or a tab is refused as a letter that the
+  font lacks.
 - Letters that share no height have an area of 0, and are spaced by their bounding boxes.
 - A spare unit goes to the narrowest gap, and to the leftmost of equals, so two like pairs may
   differ by a unit.
-- A single letter is centered, rounding to the left.
-- The SVG's page is as wide as the board, and as high as the letters plus a margin above and below.
+- A line of one letter has no gap, so it never limits the sign's gap.
+- A baseline can be off the page, even at a negative distance, if a line's letters are all above or
+  all below it.
 - A letter's name is one Unicode character, and case matters. Wording with letters that the font
   lacks is refused, naming them all.
 - A font is refused if a letter's name is a space or a control character, or is U+FFFE or U+FFFF,

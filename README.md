@@ -85,6 +85,10 @@ Touching isn't overlapping. Bars may meet along a side or at a corner, and a hol
 island. A polygon can be drawn either way round. An O can be one polygon with a seam, if its inner
 loop runs the opposite way to its outer one.
 
+That leaves one limit: two loops of one polygon cancel out where they run opposite ways. So a +
+that's drawn as one polygon, with one bar clockwise and the other anticlockwise, is accepted, and is
+cut with a hole in its middle.
+
 Letters that the font lacks are reported ahead of this, and this ahead of a board that's too narrow.
 Letters that the wording doesn't use aren't checked.
 
