@@ -7,6 +7,7 @@ import ./font { BadFont, Font }
 import ./layout { Rules, TooWide }
 import ./letter { Length, PositiveLength }
 import ./report
+import ./sign { Plan }
 import ./strokes
 import ./wording { BadWording }
 
@@ -14,17 +15,18 @@ import ./wording { BadWording }
 // given.
 type BoardWidth = Int where 1 <= it <= 50_000_000_000_000
 
-// Spaces a line of sign letters evenly across a board, saves the layout and prints a spacing table.
+// Spaces sign letters evenly on a board, saves the layout and prints a spacing table for each line.
 // All lengths are whole numbers of the font's units.
 data Options {
   font: cli.File,  // a JSON file of polygon letters
-  wording: Text,
+  wording: Text,  // a newline starts a new line
   width: BoardWidth,  // the board's width
   out: cli.File,  // where to save the full-size layout, as SVG
-  margin: Length = 0,  // room to leave at each end of the board
+  margin: Length = 0,  // room to leave at each edge of the board
   minimum: PositiveLength = 1,  // the least distance between any two letters
   depth: Length?,  // how far to look into open letters (default: 1/6 of the tallest letter)
   space: Length?,  // extra room between words (default: 1/3 of the tallest letter)
+  leading: PositiveLength?,  // the distance between baselines (default: 4/3 of the tallest letter)
 }
 
 Options is cli.Cli { font as "FONT", wording as "WORDING", out as "-o --out" }
@@ -40,9 +42,13 @@ fn rules_for(options: Options, typeface: Font) -> Rules {
   }
 }
 
+fn plan_for(options: Options, typeface: Font) -> Plan {
+  Plan { width: options.width, leading: options.leading else (typeface.tallest() * 4 / 3) }
+}
+
 fn run(options: Options) {
   // Wording that's refused leaves any earlier layout alone.
-  claim before io.save_or_print(_, _) { layout.fit returned _ }
+  claim before io.save_or_print(_, _) { sign.set returned _ }
   claim never uses files except [files.read, io.save_or_print]
 
   // The layout is saved only to --out, and never over the font.
@@ -57,54 +63,59 @@ fn run(options: Options) {
 
   // No letter whose strokes overlap is drawn.
   claim before drawing.svg(drawn, _) {
-    every at in 0..drawn.positions.size { not strokes.overlap(drawn.wording.letter(at)) }
+    every line in drawn.lines {
+      every at in 0..line.positions.size { not strokes.overlap(line.wording.letter(at)) }
+    }
   }
 
-  // Only the wording's letters are checked, once none is missing, and before the board's width is.
-  claim before wording.Wording.check_strokes(checked) {
-    any wording.spell(_, _) returned looked_up { identical(looked_up, checked) }
+  // Only the wording's letters are checked, once none is missing, and before the board's size is.
+  claim before wording.check_strokes(checked) {
+    any wording.spell_lines(_, _) returned looked_up { identical(looked_up, checked) }
   }
 
-  claim before layout.fit(spelled, _, _) {
-    every shape in spelled.shapes { not strokes.overlap(shape) }
+  claim before sign.set(spelled, _, _) {
+    every line in spelled {
+      every shape in line.shapes { not strokes.overlap(shape) }
+    }
   }
 
   // A run that succeeds has saved a layout and printed a table.
   claim if succeeds { io.save_or_print returned _ and io.write_stdout returned _ }
 
   // What's fitted is the wording that was asked for, by the lengths that were asked for.
-  claim before wording.spell(typeface, text) {
+  claim before wording.spell_lines(typeface, text) {
     text == options.wording and any font.parse(_) returned parsed { identical(parsed, typeface) }
   }
 
-  claim before layout.fit(spelled, rules, board_width) {
-    any wording.spell(_, _) returned looked_up { identical(looked_up, spelled) }
-      and board_width == options.width
+  claim before sign.set(spelled, rules, plan) {
+    any wording.spell_lines(_, _) returned looked_up { identical(looked_up, spelled) }
+      and plan.width == options.width
+      and plan.leading == (options.leading else plan.leading)
       and rules.margin == options.margin
       and rules.minimum == options.minimum
       and rules.depth == (options.depth else rules.depth)
       and rules.word_space == (options.space else rules.word_space)
   }
 
-  // The drawing and the table are of the same layout.
-  claim layout.fit.calls.size <= 1
+  // The drawing and the tables are of the same sign.
+  claim sign.set.calls.size <= 1
   claim before drawing.svg(drawn, _) {
-    any layout.fit(_, _, _) returned fitted { identical(fitted, drawn) }
+    any sign.set(_, _, _) returned fitted { identical(fitted, drawn) }
   }
 
-  claim before report.spacing_table(listed, _) {
-    any layout.fit(_, _, _) returned fitted { identical(fitted, listed) }
+  claim before report.spacing_tables(listed, _) {
+    any sign.set(_, _, _) returned fitted { identical(fitted, listed) }
   }
 
   typeface = font.parse(io.read(options.font.path()))
   if io.is_same_file(options.font.path(), options.out.path()) { fail OverwritesFont {} }
 
-  spelled = wording.spell(typeface, options.wording)
-  spelled.check_strokes()
-  fitted = layout.fit(spelled, rules_for(options, typeface), options.width)
+  spelled = wording.spell_lines(typeface, options.wording)
+  wording.check_strokes(spelled)
+  fitted = sign.set(spelled, rules_for(options, typeface), plan_for(options, typeface))
   page = drawing.svg(fitted, typeface.mm_per_unit)
   io.save_or_print(options.out.path(), add => add(page))
-  io.write_stdout(report.spacing_table(fitted, typeface.mm_per_unit))
+  io.write_stdout(report.spacing_tables(fitted, typeface.mm_per_unit))
 }
 
 fn complain(exit_code: u8, message: Str) -> u8 {

@@ -73,7 +73,14 @@ test "bad input is explained" with scenarios {
 }
 
 test "a length that's out of range is refused" with scenarios {
-  option = each("--minimum 0", "--depth -1", "--margin 100000001", "--space 1.5")
+  option = each(
+    "--minimum 0",
+    "--depth -1",
+    "--margin 100000001",
+    "--space 1.5",
+    "--leading 0",
+    "--leading 100000001",
+  )
   with_tool(() => {
     expect sign("font.json A --width 99 {option}").exit_code == 2
   })
@@ -92,6 +99,49 @@ test "the layout is full size, the right way up, and where the table says" with 
     rows = sign("font.json 'A<' --width 21 --margin 1").stdout.lines()
     expect rows[3..].map(row => row.words().list()[..3].join(" ")) == ["A 1 8", "< 14 20"]
     expect read_file("sign.svg") == expected
+  })
+}
+
+test "each line has its own table, and one layout holds them all" with scenarios {
+  tables = """
+    Width 12, height 21, margin 1, minimum 1, depth 2. One unit is 0.5 mm.
+
+    Line 1, baseline 4.
+    Letter  Left  Right  Space  Height  Mean gap  Area  Exact area
+    <          3      9
+
+    Line 2, baseline 20.
+    Letter  Left  Right  Space  Height  Mean gap   Area  Exact area
+    I          1      3
+    I          9     11      0      12      6.00  72.00  72
+
+    """
+  drawn = """
+    <svg xmlns="http://www.w3.org/2000/svg" viewBox="0 0 12 21"
+      width="6mm" height="10.5mm">
+      <path fill-rule="evenodd" d="M3,7 L9,7 L9,1 L3,1 Z M4,4 L8,6 L8,2 Z" aria-label="&lt;"/>
+      <path fill-rule="evenodd" d="M1,20 L3,20 L3,8 L1,8 Z" aria-label="I"/>
+      <path fill-rule="evenodd" d="M9,20 L11,20 L11,8 L9,8 Z" aria-label="I"/>
+    </svg>
+
+    """
+  with_tool(() => {
+    expect sign("font.json '<\nII' --width 12 --margin 1") == CommandResult { stdout: tables }
+    expect read_file("sign.svg") == drawn
+  })
+}
+
+test "the leading is 4/3 of the tallest letter, unless it's chosen or is too small" with scenarios {
+  (option, baseline) = each(("", 28), ("--leading 40", 52), ("--leading 1", 25))
+  with_tool(() => {
+    expect sign("font.json 'I\nI' --width 9 {option}").stdout.contains("2, baseline {baseline}.")
+  })
+}
+
+test "a refusal names the most that any line needs" with scenarios {
+  with_tool(() => {
+    expect sign("font.json 'II\nIIII\nI\nIII' --width 4")
+      == refusal(1, "the wording needs a width of 11, but the board's is 4")
   })
 }
 
@@ -179,6 +229,8 @@ test "overlaps are reported after missing letters, and before a narrow board" wi
     write_file("strokes.json", stroke_font)
     expect sign("strokes.json XFEZ --width 10") == refusal(2, `the font has no "Z"`)
     expect sign("strokes.json XFEX --width 10") == overlap_refusal(`"X", "E"`)
+    expect sign("strokes.json 'XE\nFZ\nYZ' --width 10") == refusal(2, `the font has no "Z", "Y"`)
+    expect sign("strokes.json 'FH\nX\nEX' --width 10") == overlap_refusal(`"X", "E"`)
     expect read_file("sign.svg") is none
   })
 }

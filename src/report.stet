@@ -1,20 +1,38 @@
-// Writes the spacing table.
+// Writes a spacing table for each line.
 import unicode
 import ./font { UnitSize }
 import ./layout { Layout, Rules, word_space }
+import ./sign { Sign }
 
 const headings: List<Text> = [
   "Letter", "Left", "Right", "Space", "Height", "Mean gap", "Area", "Exact area",
 ]
 
-pub fn spacing_table(layout: Layout, mm_per_unit: UnitSize) -> Text {
+pub fn spacing_tables(sign: Sign, mm_per_unit: UnitSize) -> Text {
+  shows_heights = sign.lines.size > 1
+  height: Text = if shows_heights { ", height {sign.page.height}" } else { "" }
+  Rules { margin, minimum, depth, .. } = sign.rules
+  unit = mm_per_unit.text().without_trailing_zeros()
+
+  var text = "Width {sign.plan.width}{height}, margin {margin}, minimum {minimum}, depth {depth}. "
+  text.add("One unit is {unit} mm.\n")
+  for i, line in sign.lines {
+    text.add("\n")
+    if shows_heights {
+      text.add("Line {i + 1}, baseline {sign.page.baselines[i]}.\n")
+    }
+
+    text.add(spacing_table(line))
+  }
+
+  text
+}
+
+fn spacing_table(layout: Layout) -> Text {
   var rows: List<List<Text>> = [headings]
   for at in 0..layout.positions.size { rows.push(letter_cells(layout, at) + gap_cells(layout, at)) }
 
-  Rules { margin, minimum, depth, .. } = layout.rules
-  unit = mm_per_unit.text().without_trailing_zeros()
-  "Width {layout.board_width}, margin {margin}, minimum {minimum}, depth {depth}. One unit is {unit} mm.\n\n"
-    + unicode.format_table(rows, [:left, :right, :right, :right, :right, :right, :right])
+  unicode.format_table(rows, [:left, :right, :right, :right, :right, :right, :right])
 }
 
 fn letter_cells(layout: Layout, at: Int) -> List<Text> {

@@ -4,12 +4,16 @@ import ./font { Font }
 import ./letter { Letter }
 import ./strokes
 
-// A letter that's repeated has one entry in `shapes`, so that its outline is only studied once.
+// One line of the wording. A letter that's repeated has one entry in `shapes`, so that its outline
+// is only studied once.
 pub data Wording { shapes: List<Letter>, slots: List<Slot> }
   where slots.size > 0, every slot in slots { slot.shape < shapes.size }
 
 // One letter of the line. `spaces` counts all the word spaces between it and the first letter.
 pub data Slot { shape: Size, spaces: Size }
+
+// How far a line reaches up and down, measured upward from its baseline.
+pub data Extent { bottom: Int, top: Int }
 
 pub type BadWording = blank | missing(List<Char>) | overlapping(List<Char>)
 
@@ -83,11 +87,36 @@ pub fn spell(font: Font, text: Str) -> Wording {
   Wording { shapes, slots }
 }
 
-// Refuses wording that uses a letter whose strokes overlap, since it would be cut with holes.
-pub fn Wording.check_strokes(self) {
-  claim succeeds == every shape in @shapes { not strokes.overlap(shape) }
+// A newline starts a new line, and lines with no letters are dropped.
+pub fn spell_lines(font: Font, text: Str) -> List<Wording> {
+  typed = lines_with_letters(text)
+  if typed.is_empty() { fail BadWording.blank }
 
-  names = @shapes.filter(shape => strokes.overlap(shape)).map(shape => shape.name)
+  var lines = List<Wording>(), missing = Set<Char>()
+  for line in typed {
+    lines.push(spell(font, line)) catch :missing(names) { missing.extend(names) }
+  }
+
+  if lines.size < typed.size { fail BadWording.missing(missing.keys()) }
+  lines
+}
+
+fn lines_with_letters(text: Str) -> List<Str> {
+  text.split('\n').filter(line => not line.trim_chars(" ").is_empty())
+}
+
+// Refuses wording that uses a letter whose strokes overlap, since it would be cut with holes.
+pub fn check_strokes(lines: [Wording]) {
+  claim succeeds == every line in lines {
+    every shape in line.shapes { not strokes.overlap(shape) }
+  }
+
+  var shapes = List<Letter>()
+  for line in lines {
+    for shape in line.shapes { shapes.push_unique(shape) }
+  }
+
+  names = shapes.filter(shape => strokes.overlap(shape)).map(shape => shape.name)
   if not names.is_empty() { fail BadWording.overlapping(names) }
 }
 
@@ -104,4 +133,15 @@ pub fn Wording.last_letter(self) -> read Letter { @letter(@slots.size - 1) }
 
 pub fn Wording.spaces_between(self, earlier: Int, later: Int) -> Size {
   @slots[later].spaces - @slots[earlier].spaces
+}
+
+// Returns the heights of the line's lowest and highest points.
+pub fn Wording.extent(self) -> Extent {
+  var bottom = @letter(0).bottom, top = @letter(0).top
+  for at in 1..@slots.size {
+    bottom = min(bottom, @letter(at).bottom)
+    top = max(top, @letter(at).top)
+  }
+
+  Extent { bottom, top }
 }

@@ -16,3 +16,15 @@ test "every missing letter is named once" {
 test "wording needs a letter" {
   expect spell(small_font(), each("", "  ")) fails BadWording.blank
 }
+
+test "lines with no letters are dropped, and each line's end spaces are ignored" {
+  lines = spell_lines(small_font(), "\n AV \n  \n\nI A\n")
+  expect lines == [spell(small_font(), "AV"), spell(small_font(), "I A")]
+  expect spell_lines(small_font(), each("", "\n", " \n \n")) fails BadWording.blank
+}
+
+test "a missing letter is named once across all the lines" {
+  expect spell_lines(small_font(), "Ax\nV\nyx\r\n\t") fails BadWording.missing([
+    'x', 'y', '\r', '\t',
+  ])
+}
