@@ -8,19 +8,21 @@ import ./layout { Rules, TooWide }
 import ./letter { Length, PositiveLength }
 import ./report
 import ./sign { Plan }
+import ./stacking { TooHigh }
 import ./strokes
 import ./wording { BadWording }
 
-// A board may be far wider than any other length, so that the width named in a refusal can be
-// given.
-type BoardWidth = Int where 1 <= it <= 50_000_000_000_000
+// A board may be far larger than any other length, so that the width or height named in a refusal
+// can be given.
+type BoardSize = Int where 1 <= it <= 50_000_000_000_000
 
 // Spaces sign letters evenly on a board, saves the layout and prints a spacing table for each line.
 // All lengths are whole numbers of the font's units.
 data Options {
   font: cli.File,  // a JSON file of polygon letters
   wording: Text,  // a newline starts a new line
-  width: BoardWidth,  // the board's width
+  width: BoardSize,  // the board's width
+  height: BoardSize?,  // the board's height (default: the lettering and its margins)
   out: cli.File,  // where to save the full-size layout, as SVG
   margin: Length = 0,  // room to leave at each edge of the board
   minimum: PositiveLength = 1,  // the least distance between any two letters
@@ -43,7 +45,11 @@ fn rules_for(options: Options, typeface: Font) -> Rules {
 }
 
 fn plan_for(options: Options, typeface: Font) -> Plan {
-  Plan { width: options.width, leading: options.leading else (typeface.tallest() * 4 / 3) }
+  Plan {
+    width: options.width,
+    height: options.height,
+    leading: options.leading else (typeface.tallest() * 4 / 3),
+  }
 }
 
 fn run(options: Options) {
@@ -90,6 +96,7 @@ fn run(options: Options) {
   claim before sign.set(spelled, rules, plan) {
     any wording.spell_lines(_, _) returned looked_up { identical(looked_up, spelled) }
       and plan.width == options.width
+      and plan.height == options.height
       and plan.leading == (options.leading else plan.leading)
       and rules.margin == options.margin
       and rules.minimum == options.minimum
@@ -128,6 +135,8 @@ fn main() -> u8 {
     return match failure {
       TooWide(e) =>
         complain(1, "the wording needs a width of {e.needed}, but the board's is {options.width}")
+      TooHigh(e) =>
+        complain(1, "the wording needs a height of {e.needed}, but the board's is {e.board_height}")
       BadWording(e) => complain(2, e.message())
       BadFont(e) => complain(2, "{options.font.text()}: {e.message}")
       OverwritesFont(_) => complain(2, "--out would overwrite the font")

@@ -80,6 +80,8 @@ test "a length that's out of range is refused" with scenarios {
     "--space 1.5",
     "--leading 0",
     "--leading 100000001",
+    "--height 0",
+    "--height 50000000000001",
   )
   with_tool(() => {
     expect sign("font.json A --width 99 {option}").exit_code == 2
@@ -142,6 +144,33 @@ test "a refusal names the most that any line needs" with scenarios {
   with_tool(() => {
     expect sign("font.json 'II\nIIII\nI\nIII' --width 4")
       == refusal(1, "the wording needs a width of 11, but the board's is 4")
+  })
+}
+
+test "a single line gets a title if the board has a height" with scenarios {
+  expected = """
+    Width 6, height 17, margin 0, minimum 1, depth 2. One unit is 0.5 mm.
+
+    Line 1, baseline 14.
+    Letter  Left  Right  Space  Height  Mean gap  Area  Exact area
+    I          2      4
+
+    """
+  with_tool(() => {
+    expect sign("font.json I --width 6 --height 17") == CommandResult { stdout: expected }
+  })
+}
+
+test "a board that's too low is refused after one that's too narrow" with scenarios {
+  with_tool(() => {
+    write_file("sign.svg", "earlier")
+    command = "font.json 'II\nI' --margin 1 --leading 99"
+    expect sign("{command} --width 6 --height 26")
+      == refusal(1, "the wording needs a width of 7, but the board's is 6")
+    expect sign("{command} --width 7 --height 26")
+      == refusal(1, "the wording needs a height of 27, but the board's is 26")
+    expect read_file("sign.svg") == "earlier"
+    expect sign("{command} --width 7 --height 27").exit_code == 0
   })
 }
 

@@ -9,7 +9,7 @@ const headings: List<Text> = [
 ]
 
 pub fn spacing_tables(sign: Sign, mm_per_unit: UnitSize) -> Text {
-  shows_heights = sign.lines.size > 1
+  shows_heights = sign.lines.size > 1 or sign.plan.height is not none
   height: Text = if shows_heights { ", height {sign.page.height}" } else { "" }
   Rules { margin, minimum, depth, .. } = sign.rules
   unit = mm_per_unit.text().without_trailing_zeros()

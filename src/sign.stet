@@ -4,7 +4,7 @@ import ./stacking { Page }
 import ./wording { Wording }
 
 // What the sign maker asks for, besides the rules that each line keeps.
-pub data Plan { width: Int, leading: Int }
+pub data Plan { width: Int, height: Int?, leading: Int }
 
 pub type Sign {
   pub readonly rules: Rules,
@@ -15,7 +15,7 @@ pub type Sign {
 
 pub fn set(wordings: [Wording], rules: Rules, plan: Plan) -> Sign {
   lines = fit_all(wordings, rules, plan.width)
-  page = stacking.stack(wordings.map(line => line.extent()), rules, plan.leading)
+  page = stacking.stack(wordings.map(line => line.extent()), rules, plan.leading, plan.height)
   Sign { rules, plan, lines, page }
 }
 
