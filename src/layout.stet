@@ -1,4 +1,4 @@
-// Sets the wording on the board.
+// Sets one line of the wording across the board.
 part proofs/layout
 
 import ./clearance { closest_step, is_clear_at }
@@ -12,6 +12,7 @@ import ./wording { Wording }
 
 pub data Rules { margin: Length, minimum: PositiveLength, depth: Length, word_space: Length }
 pub data TooWide { needed: Int }
+pub type Align = left | center | right
 
 pub type Layout {
   pub readonly wording: Wording,
@@ -19,6 +20,7 @@ pub type Layout {
   pub readonly board_width: Int,
   pub readonly positions: List<Int>,  // From the board's left edge to each letter's.
   pub readonly gaps: List<Gap>,       // Each one follows the letter that has the same index.
+  row: Clearances,
 }
   claim @positions.size == @wording.slots.size == @gaps.size + 1
 
@@ -49,20 +51,10 @@ pub type Layout {
   // other and in order.
   claim keeps_spaces(@wording, @rules, @positions)
 
-  // The line runs from margin to margin.
-  claim if @positions.size > 1 {
-    @positions[0] == @rules.margin
-      and right_end(@wording, @positions) == @board_width - @rules.margin
-  }
-
-  // A single letter is centered, rounding to the left.
-  claim if @positions.size == 1 {
-    0 <= (@board_width - right_end(@wording, @positions)) - @positions[0] <= 1
-  }
-
-  // The gaps are even: no other way to fit the letters improves on any of them for free.
+  // The gaps are even: no other way to fit the letters in the same length improves on any of them
+  // for free.
   claim every other: List<Int> {
-    if would_fit(@wording, @rules, @board_width, other) {
+    if would_fit(@wording, @rules, length_of(@wording, @positions) + 2 * @rules.margin, other) {
       is_no_evener(other, @positions, @wording, @rules, @gaps)
     }
   }
@@ -94,6 +86,10 @@ spec fn is_no_evener(
 
 spec fn right_end(wording: Wording, positions: [Int]) -> Int {
   (positions.last() else 0) + wording.last_letter().width
+}
+
+spec fn length_of(wording: Wording, positions: [Int]) -> Int {
+  right_end(wording, positions) - (positions.first() else 0)
 }
 
 // Says that these positions would do for the wording, evenly spaced or not.
@@ -132,6 +128,7 @@ spec fn in_order(first: Letter, second: Letter, step: Int) -> Bool {
   step > 0 and step + second.width > first.width
 }
 
+// Spreads the line from margin to margin.
 pub fn fit(wording: Wording, rules: Rules, board_width: Int) -> Layout {
   spec least = needed_width(wording, rules, clearances(wording, rules))
   claim if board_width < least { fails TooWide { needed } and needed == least } else { succeeds }
@@ -149,6 +146,17 @@ pub fn fit(wording: Wording, rules: Rules, board_width: Int) -> Layout {
       and result.board_width == board_width
   }
 
+  // The line runs from margin to margin.
+  claim if succeeds and result.positions.size > 1 {
+    result.positions[0] == rules.margin
+      and right_end(wording, result.positions) == board_width - rules.margin
+  }
+
+  // A single letter is centered, rounding to the left.
+  claim if succeeds and result.positions.size == 1 {
+    0 <= (board_width - right_end(wording, result.positions)) - result.positions[0] <= 1
+  }
+
   row = clearances(wording, rules)
   proof what_fits_is_allowed(wording, rules, row)
   needed = needed_width(wording, rules, row)
@@ -156,13 +164,53 @@ pub fn fit(wording: Wording, rules: Rules, board_width: Int) -> Layout {
 
   gaps = measure_gaps(wording, rules.depth)
   span = board_width - 2 * rules.margin - wording.last_letter().width
-  means = means_to_even(wording, rules, gaps)
-  offsets: List<Int> = if wording.slots.size == 1 { [span / 2] } else { even_out(row, means, span) }
+  indent = if gaps.is_empty() { span / 2 } else { 0 }
+  positions = spread(wording, rules, row, gaps, rules.margin + indent, span)
+  Layout { wording, rules, board_width, positions, gaps, row }
+}
 
-  positions = offsets.map(offset => rules.margin + offset)
+// Returns the narrowest mean gap, less any word space and rounded down. A single letter has none.
+// Since the gaps are even, the line would have to be longer for all of them to reach one more.
+pub fn Layout.narrowest_gap(self) -> Int? {
+  means = means_to_even(@wording, @rules, @gaps)
+  List.filled_by(means.size, i => means[i].floor() + @positions[i + 1] - @positions[i]).min()
+}
+
+// Shortens the line to the least length in which every mean gap, less any word space, is at least
+// `gap`. It has to be that long already.
+pub fn Layout.close_up(edit self, gap: Int, align: Align) {
+  means = means_to_even(@wording, @rules, @gaps)
+  span = @row.span(means.map(mean => gap - mean.floor()))
+  spare = @board_width - 2 * @rules.margin - @wording.last_letter().width - span
+  @positions = spread(@wording, @rules, @row, @gaps, @rules.margin + align.indent(spare), span)
+}
+
+// Returns how much of a line's spare room goes on its left.
+fn Align.indent(self, spare: Int) -> Int {
+  match self {
+    :left => 0
+    :center => spare / 2
+    :right => spare
+  }
+}
+
+// Puts the first letter at `left`, and any others at even gaps, with the last `span` further on.
+fn spread(
+  wording: Wording,
+  rules: Rules,
+  row: Clearances,
+  gaps: [Gap],
+  left: Int,
+  span: Int,
+) -> List<Int> {
+  means = means_to_even(wording, rules, gaps)
+  offsets: List<Int> = if gaps.is_empty() { [0] } else { even_out(row, means, span) }
+
+  positions = offsets.map(offset => left + offset)
+  spec board_width = length_of(wording, positions) + 2 * rules.margin
   proof allowed_is_safe(wording, rules, row, positions)
   proof even_row_is_even_line(wording, rules, board_width, gaps, row, means, offsets, positions)
-  Layout { wording, rules, board_width, positions, gaps }
+  positions
 }
 
 // A word space comes on top of an even gap, so it's left out of the width that's evened.

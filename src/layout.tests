@@ -149,3 +149,30 @@ test "a gap is below zero where a tight board needs more of a mouth, and gets sp
   expect tightest.positions == [0, 33, 69] and "{tightest.gaps[0].area(33)}" == "-224"
   expect fit(spelled, rules, 137 + 16).positions == [0, 49, 85]
 }
+
+fn closed_up(text: Str, board_width: Int, gap: Int, align: Align) -> List<Int> {
+  var line = fit(spell(small_font(), text), Rules { ..usual, margin: 3 }, board_width)
+  line.close_up(gap, align)
+  line.positions
+}
+
+test "the narrowest gap leaves out word spaces, and is rounded down, even below zero" {
+  expect fit(spell(small_font(), "II I"), usual, 20).narrowest_gap() == 4
+  expect fit(spell(small_font(), "I"), usual, 20).narrowest_gap() is none
+
+  // This gap has an area of -224 over a height of 16.
+  tight = fit(spell(font.parse(sample_font), "C-D"), Rules { ..usual, depth: 19 }, 137)
+  expect tight.narrowest_gap() == -14
+}
+
+test "a line that's closed up goes against a margin, or is centered, rounding to the left" {
+  expect closed_up("II I", 40, 4, :left) == [3, 9, 20]
+  expect closed_up("II I", 40, 4, :center) == [10, 16, 27]
+  expect closed_up("II I", 40, 4, :right) == [18, 24, 35]
+  expect closed_up("I", 40, 4, :right) == [35]
+}
+
+test "closing up stops at the minimum, and evens out the room that it holds open" {
+  expect closed_up("III", 40, 0, :left) == [3, 7, 11]
+  expect closed_up("T.T", 40, 0, :left) == [3, 14, 15]
+}

@@ -78,7 +78,7 @@ proof fn even_row_is_even_line(
   require are_safe(row, wording, rules), are_tight(row, wording, rules)
   require leave_out_spaces(means, wording, rules, gaps),
     positions.size == offsets.size == gaps.size + 1
-  require every i in 0..offsets.size { positions[i] == rules.margin + offsets[i] }
+  require every i in 0..offsets.size { positions[i] == positions[0] + offsets[i] }
   require gaps.size == 0 or every other: List<Int> {
     if is_rival(row, board_width - 2 * rules.margin - wording.last_letter().width, other) {
       is_as_even_as(offsets, other, means)
