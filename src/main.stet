@@ -4,7 +4,7 @@ import io
 import system
 import ./drawing
 import ./font { BadFont, Font }
-import ./layout { Rules, TooWide }
+import ./layout { Align, Rules, TooWide }
 import ./letter { Length, PositiveLength }
 import ./report
 import ./sign { Plan }
@@ -28,10 +28,14 @@ data Options {
   minimum: PositiveLength = 1,  // the least distance between any two letters
   depth: Length?,  // how far to look into open letters (default: 1/6 of the tallest letter)
   space: Length?,  // extra room between words (default: 1/3 of the tallest letter)
+  gap: Length?,  // the mean gap between letters (default: as wide as the longest line allows)
+  align: Align = :center,  // where to put a line that's shorter than the board
   leading: PositiveLength?,  // the distance between baselines (default: 4/3 of the tallest letter)
 }
 
-Options is cli.Cli { font as "FONT", wording as "WORDING", out as "-o --out" }
+Options is cli.Cli {
+  font as "FONT", wording as "WORDING", out as "-o --out", align as "--align"
+}
 
 data OverwritesFont {}
 
@@ -48,6 +52,8 @@ fn plan_for(options: Options, typeface: Font) -> Plan {
   Plan {
     width: options.width,
     height: options.height,
+    gap: options.gap,
+    align: options.align,
     leading: options.leading else (typeface.tallest() * 4 / 3),
   }
 }
@@ -97,6 +103,8 @@ fn run(options: Options) {
     any wording.spell_lines(_, _) returned looked_up { identical(looked_up, spelled) }
       and plan.width == options.width
       and plan.height == options.height
+      and plan.gap == options.gap
+      and plan.align == options.align
       and plan.leading == (options.leading else plan.leading)
       and rules.margin == options.margin
       and rules.minimum == options.minimum

@@ -81,6 +81,9 @@ test "a length that's out of range is refused" with scenarios {
     "--leading 0",
     "--leading 100000001",
     "--height 0",
+    "--gap -1",
+    "--gap 100000001",
+    "--align middle",
     "--height 50000000000001",
   )
   with_tool(() => {
