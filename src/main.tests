@@ -309,6 +309,167 @@ test "strokes may touch, and letters that aren't used may overlap" with scenario
   })
 }
 
+const sample_font: [u8] = embed "../fonts/block.json"
+
+fn check_sample(arguments: Str, expected: CommandResult) {
+  with_tool(() => {
+    write_file("block.json", sample_font)
+    expect sign("block.json {arguments}") == expected
+  })
+}
+
+test "a short word keeps the gap that's wanted" with scenarios {
+  stdout = """
+    Width 1200, margin 30, minimum 5, depth 19. One unit is 1 mm.
+
+    Letter  Left  Right  Space  Height  Mean gap     Area  Exact area
+    O        428    498
+    P        530    594      0     100     35.99  3599.00  3599
+    E        619    677      0     100     35.16  3516.00  3516
+    N        702    772      0     100     35.84  3584.00  3584
+
+    """
+  check_sample("'OPEN' --width 1200 --margin 30 --minimum 5 --gap 35", CommandResult { stdout })
+}
+
+test "two lines share the gap that's wanted" with scenarios {
+  stdout = """
+    Width 700, height 312, margin 30, minimum 5, depth 19. One unit is 1 mm.
+
+    Line 1, baseline 130.
+    Letter  Left  Right  Space  Height  Mean gap     Area  Exact area
+    S        172    234
+    H        261    329      0     100     35.14  3514.00  3514
+    O        361    431      0     100     35.99  3599.00  3599
+    P        463    527      0     100     35.99  3599.00  3599
+
+    Line 2, baseline 282.
+    Letter  Left  Right  Space  Height  Mean gap     Area  Exact area
+    T        124    196
+    O        210    280      0     100     35.24  3524.00  3524
+    L        350    406     38     100     73.99  7399.00  7399
+    E        426    484      0     100     35.96  3596.00  3596
+    T        504    576      0     100     35.96  3596.00  3596
+
+    """
+  check_sample("'SHOP\nTO LET' --width 700 --margin 30 --minimum 5 --gap 35", CommandResult {
+    stdout,
+  })
+}
+
+test "a long line tightens the whole sign, and fills the board" with scenarios {
+  stdout = """
+    Width 560, height 401, margin 30, minimum 5, depth 19. One unit is 1 mm.
+
+    Line 1, baseline 174.
+    Letter  Left  Right  Space  Height  Mean gap     Area  Exact area
+    H         30     98
+    A        112    196      0     100     27.69  2769.12  47075/17
+    V        189    273      0     100     27.00  2700.00  2700
+    A        266    350      0     100     27.00  2700.00  2700
+    N        363    433      0     100     26.69  2669.12  45375/17
+    A        446    530      0     100     26.69  2669.12  45375/17
+
+    Line 2, baseline 326.
+    Letter  Left  Right  Space  Height  Mean gap     Area  Exact area
+    C         30     96
+    A        106    190      0     100     26.40  2639.52  65988/25
+    F        203    259      0     100     26.69  2669.12  45375/17
+    E        272    330      0     100     26.88  2688.00  2688
+
+    """
+  check_sample(
+    "'HAVANA\nCAFE' --width 560 --margin 30 --minimum 5 --gap 35 --align left --height 401",
+    CommandResult { stdout },
+  )
+}
+
+test "with no gap wanted, the longest line sets it, and a low board lowers the leading"
+    with scenarios {
+  stdout = """
+    Width 701, height 400, margin 30, minimum 5, depth 19. One unit is 1 mm.
+
+    Line 1, baseline 130.
+    Letter  Left  Right  Space  Height  Mean gap     Area  Exact area
+    N        489    559
+    O        601    671      0     100     45.99  4599.00  4599
+
+    Line 2, baseline 250.
+    Letter  Left  Right  Space  Height  Mean gap     Area  Exact area
+    P         30     94
+    A        108    192      0     100     45.52  4552.23  7624979/1675
+    R        224    292      0     100     45.69  4569.12  77675/17
+    K        328    398      0     100     45.18  4517.81  3225715/714
+    I        429    445      0     100     45.72  4571.87  507478/111
+    N        491    561      0     100     46.00  4600.00  4600
+    G        603    671      0     100     45.99  4599.00  4599
+
+    Line 3, baseline 370.
+    Letter  Left  Right  Space  Height  Mean gap  Area  Exact area
+    I        655    671
+
+    """
+  check_sample(
+    "'\n NO \n \nPARKING\nI\n' --width 701 --margin 30 --minimum 5 --align right --height 400",
+    CommandResult { stdout },
+  )
+}
+
+test "a leading that's too small is raised to clear the tails" with scenarios {
+  stdout = """
+    Width 500, height 261, margin 20, minimum 5, depth 19. One unit is 1 mm.
+
+    Line 1, baseline 120.
+    Letter  Left  Right  Space  Height  Mean gap     Area  Exact area
+    Q         78    152
+    U        174    242      0     100     30.89  3089.25  12357/4
+    A        254    338      0     100     30.01  3001.12  51019/17
+    Y        329    407      0     100     30.01  3001.00  3001
+    ,        404    422      0      16     30.00   480.00  480
+
+    Line 2, baseline 241.
+    Letter  Left  Right  Space  Height  Mean gap     Area  Exact area
+    I        142    158
+    N        188    258      0     100     30.00  3000.00  3000
+    N        288    358      0     100     30.00  3000.00  3000
+
+    """
+  check_sample(
+    "'QUAY,\nINN' --width 500 --margin 20 --minimum 5 --gap 30 --leading 100",
+    CommandResult { stdout },
+  )
+}
+
+test "the minimum holds letters wider apart than the gap that's wanted" with scenarios {
+  stdout = """
+    Width 300, height 151, margin 10, minimum 8, depth 19. One unit is 1 mm.
+
+    Line 1, baseline 125.
+    Letter  Left  Right  Space  Height  Mean gap    Area  Exact area
+    T         74    146
+    .        142    158      0      16     24.00  384.00  384
+    T        154    226      0      16     24.00  384.00  384
+
+    """
+  check_sample("'T.T' --width 300 --margin 10 --minimum 8 --gap 0 --height 151", CommandResult {
+    stdout,
+  })
+}
+
+test "a sign that can't fit is refused with the width it needs, or else the height" with scenarios {
+  (arguments, problem) = each(
+    (
+      "'QUAY,\nINN' --width 500 --margin 20 --minimum 5 --gap 30 --height 260",
+      "height of 261, but the board's is 260",
+    ),
+    (
+      "'INN\nHAVANA' --width 400 --margin 20 --minimum 5 --gap 30 --height 100",
+      "width of 473, but the board's is 400",
+    ),
+  )
+  check_sample(arguments, refusal(1, "the wording needs a {problem}"))
+}
+
 data Unit { millimeters: Text, millionths: Int }
 
 const units: List<Unit> = [
