@@ -13,17 +13,12 @@ pub data Job { drawings: Map<Char, List<List<Point>>>, text: Text, rules: Rules 
 // the modules that space letters can take them.
 pub fn random_job(edit rng: random.Rng, reach: Int, may_overlap: Bool = true) -> Job {
   names = ['a', 'b', 'é', '<']
-  var drawings = Map<Char, List<List<Point>>>(), text = ""
+  var drawings = Map<Char, List<List<Point>>>()
   for name in names {
     drawings[name] = random_drawing(edit rng, reach, may_overlap)
   }
 
-  for _ in 0..rng.between(1, 7) {
-    text.add(" ".repeat(max(rng.between(-5, 2), 0)))
-    text.push_char(names[rng.below(names.size)])
-  }
-
-  if rng.chance(0.2) { text.add(" ") }
+  text = random_line(edit rng, names)
   rules = Rules {
     margin: rng.between(0, reach / 3),
     minimum: rng.between(1, reach / 3),
@@ -32,6 +27,28 @@ pub fn random_job(edit rng: random.Rng, reach: Int, may_overlap: Bool = true) ->
   }
 
   Job { drawings, text, rules }
+}
+
+fn random_line(edit rng: random.Rng, names: [Char]) -> Text {
+  var text = ""
+  for _ in 0..rng.between(1, 7) {
+    text.add(" ".repeat(max(rng.between(-5, 2), 0)))
+    text.push_char(names[rng.below(names.size)])
+  }
+
+  if rng.chance(0.2) { text.add(" ") }
+  text
+}
+
+// Returns a job of up to four lines, with blank ones among them.
+pub fn random_sign(edit rng: random.Rng, reach: Int) -> Job {
+  var job = random_job(edit rng, reach, may_overlap: false)
+  for _ in 0..rng.below(4) {
+    if rng.chance(0.2) { job.text = " \n{job.text}\n" }
+    job.text = "{job.text}\n{random_line(edit rng, job.drawings.keys())}"
+  }
+
+  job
 }
 
 // Half of the polygons are small marks. Those tuck under their neighbors, so that letters which

@@ -2,10 +2,11 @@
 import random
 import server/scenarios { CommandResult, check_all_or_nothing, read_file, run_command, write_file }
 import ./fraction { whole }
-import ./jobs { Job, random_job, random_strokes }
+import ./jobs { Job, random_job, random_sign, random_strokes }
 import ./letter { Point, max_length }
 import ./model
 import ./shapes { are_too_close }
+import ./sign_model
 import ./stroke_model { strokes_overlap }
 
 const half_mm_font = """
@@ -479,7 +480,7 @@ const units: List<Unit> = [
   Unit { millimeters: "1000", millionths: 1_000_000_000 },
 ]
 
-fn Job.run(self, unit: Unit, board_width: Int) -> CommandResult {
+fn Job.run(self, unit: Unit, board_width: Int, options: Str = "") -> CommandResult {
   letters = @drawings.map((name, polygons) => {
     drawn = polygons.map(corners => corners.map(corner => "[{corner.x},{corner.y}]").join(","))
     "\"{name}\": [[{drawn.join("],[")}]]"
@@ -491,7 +492,7 @@ fn Job.run(self, unit: Unit, board_width: Int) -> CommandResult {
   )
   Rules { margin, minimum, depth, word_space } = @rules
   lengths = "--margin {margin} --minimum {minimum} --depth {depth} --space {word_space}"
-  sign("job.json '{@text}' --width {board_width} {lengths}")
+  sign("job.json '{@text}' --width {board_width} {lengths} {options}")
 }
 
 fn number(text: Str) -> Int { text.to_int() else panic("expected a whole number") }
@@ -503,8 +504,13 @@ fn check_table(printed: Str, job: Job, unit: Unit, board_width: Int) -> List<Int
     == "Width {board_width}, margin {margin}, minimum {minimum}, depth {depth}. "
       + "One unit is {unit.millimeters} mm."
 
+  check_rows(printed.lines()[3..], job)
+}
+
+fn check_rows(printed: [Str], job: Job) -> List<Int> {
+  depth = job.rules.depth
   (letters, spaces) = model.letters_and_spaces(job)
-  rows = printed.lines()[3..].map(row => row.words().map(cell => "{cell}"))
+  rows = printed.map(row => row.words().map(cell => "{cell}"))
   expect rows.size == letters.size
 
   lefts = rows.map(row => number(row[1]))
@@ -559,20 +565,29 @@ fn check_drawing(svg: Str, job: Job, unit: Unit, board_width: Int, lefts: [Int])
   page_top = heights[heights.size - 1] + job.rules.margin
   page_height = page_top - heights[0] + job.rules.margin
 
-  elements = svg.split_text("<path").list()
-  expect attribute(elements[0], "viewBox") == "0 0 {board_width} {page_height}"
-  for (side, length) in [("width", board_width), ("height", page_height)] {
-    expect millionths_of_a_millimeter(attribute(elements[0], side))
-      == i128(length) * unit.millionths
-  }
+  check_page(svg, unit, board_width, page_height)
+  check_letters(svg, job, lefts.map(left => (left, page_top)))
+}
 
+fn check_page(svg: Str, unit: Unit, width: Int, height: Int) {
+  opening = svg.cut_text("<path").0
+  expect attribute(opening, "viewBox") == "0 0 {width} {height}"
+  for (side, length) in [("width", width), ("height", height)] {
+    expect millionths_of_a_millimeter(attribute(opening, side)) == i128(length) * unit.millionths
+  }
+}
+
+// Each place is a letter's left edge and its baseline.
+fn check_letters(svg: Str, job: Job, places: [(Int, Int)]) {
+  names = job.text.char_list().filter(name => name != ' ' and name != '\n')
+  elements = svg.split_text("<path").list()
   expect elements.size == names.size + 1
   for at, name in names {
-    drawn = job.drawings[name]
-    shift = lefts[at] - drawn.flat_map(corners => corners.map(p => p.x)).sorted()[0]
+    (drawn, (left, baseline)) = (job.drawings[name], places[at])
+    shift = left - drawn.flat_map(corners => corners.map(p => p.x)).sorted()[0]
     expect attribute(elements[at + 1], "aria-label") == "{name}".replace("<", "&lt;")
     expect read_polygons(attribute(elements[at + 1], "d"))
-      == drawn.map(corners => corners.map(p => Point { x: p.x + shift, y: page_top - p.y }))
+      == drawn.map(corners => corners.map(p => Point { x: p.x + shift, y: baseline - p.y }))
   }
 }
 
@@ -658,5 +673,116 @@ test "random wording is refused just if it uses a letter whose strokes overlap" 
       expect outcome == overlap_refusal(overlapping.map(name => "\"{name}\"").join(", "))
       expect read_file("sign.svg") == "earlier"
     }
+  })
+}
+
+fn Job.run_plan(self, unit: Unit, plan: Plan) -> CommandResult {
+  var options = "--align {plan.align.name} --leading {plan.leading}"
+  if plan.gap is some(gap) { options.add(" --gap {gap}") }
+  if plan.height is some(height) { options.add(" --height {height}") }
+  @run(unit, plan.width, options)
+}
+
+// What a sign's tables say.
+data Tables { height: Int, baselines: List<Int>, lefts: List<List<Int>> }
+
+// Runs a sign whose lines get titles, and checks every cell, and the drawing against the tables.
+fn check_sign(job: Job, unit: Unit, plan: Plan) -> Tables {
+  printed = job.run_plan(unit, plan).stdout
+  (parts, lines) = (printed.split_text("\n\n").list(), sign_model.split_lines(job))
+  expect parts.size == lines.size + 1
+
+  height = number(parts[0].words().list()[3].trim_suffix(","))
+  Rules { margin, minimum, depth, .. } = job.rules
+  expect parts[0]
+    == "Width {plan.width}, height {height}, margin {margin}, minimum {minimum}, depth {depth}. "
+      + "One unit is {unit.millimeters} mm."
+
+  var tables = Tables { height, baselines: [], lefts: [] }, places = List<(Int, Int)>()
+  for i, line in lines {
+    rows = parts[i + 1].lines()
+    baseline = number(rows[0].trim_prefix("Line {i + 1}, baseline ").trim_suffix("."))
+    lefts = check_rows(rows[2..], line)
+    places.append(lefts.map(left => (left, baseline)))
+    tables.baselines.push(baseline)
+    tables.lefts.push(lefts)
+  }
+
+  svg = read_file("sign.svg") else ""
+  check_page(svg, unit, plan.width, height)
+  check_letters(svg, job, places)
+  tables
+}
+
+test "a random sign's refusals, tables and layout all agree with the model" (seed: u64)
+    with scenarios {
+  with_tool(() => {
+    var rng = random.new(seed)
+    (job, unit) = (random_sign(edit rng, reach: 12), units[rng.below(units.size)])
+    (width, height) = (sign_model.least_width(job), sign_model.least_height(job))
+    needs_height = sign_model.split_lines(job).size == 1 or rng.chance(0.6)
+    plan = Plan {
+      width: width + max(rng.between(-10, 50), 0),
+      height: if needs_height { height + max(rng.between(-5, 30), 0) } else { none },
+      gap: if rng.chance(0.6) { rng.between(0, 12) } else { none },
+      align: Align.all[rng.below(3)],
+      leading: rng.between(1, 40),
+    }
+
+    if width > 1 {
+      expect job.run_plan(unit, Plan { ..plan, width: width - 1, height: 1 })
+        == refusal(1, "the wording needs a width of {width}, but the board's is {width - 1}")
+    }
+
+    if height > 1 {
+      expect job.run_plan(unit, Plan { ..plan, height: height - 1 })
+        == refusal(1, "the wording needs a height of {height}, but the board's is {height - 1}")
+    }
+
+    tables = check_sign(job, unit, plan)
+    expect tables.lefts == sign_model.lefts(job, plan)
+    expect (tables.height, tables.baselines) == sign_model.page(job, plan)
+  })
+}
+
+// Checks that the letters that were drawn are inside the margins, with each line above the next.
+fn check_room(job: Job, tables: Tables, board_width: Int) {
+  Rules { margin, minimum, .. } = job.rules
+  var highest_allowed: Int = margin
+  for i, line in sign_model.split_lines(job) {
+    var lowest = 0
+    for at, letter in model.letters_and_spaces(line).0 {
+      expect margin <= tables.lefts[i][at] <= board_width - margin - letter.width
+      expect tables.baselines[i] - letter.top >= highest_allowed
+      lowest = max(lowest, tables.baselines[i] - letter.bottom)
+    }
+
+    expect lowest <= tables.height - margin
+    highest_allowed = lowest + minimum
+  }
+}
+
+test "a random sign of the largest size fits the board that its refusals name" (seed: u64)
+    with scenarios {
+  with_tool(() => {
+    var rng = random.new(seed)
+    (job, unit) = (random_sign(edit rng, reach: max_length), units[rng.below(units.size)])
+    var plan = Plan {
+      width: 1,
+      height: 1,
+      gap: if rng.chance(0.5) {
+        [0, rng.below(max_length), max_length][rng.below(3)]
+      } else {
+        none
+      },
+      align: Align.all[rng.below(3)],
+      leading: [1, max_length][rng.below(2)],
+    }
+
+    plan.width = number(job.run_plan(unit, plan).stderr.words().list()[7].trim_suffix(","))
+    plan.height = number(job.run_plan(unit, plan).stderr.words().list()[7].trim_suffix(","))
+    if rng.chance(0.5) { plan.width = widest_board }
+    if rng.chance(0.5) { plan.height = widest_board }
+    check_room(job, check_sign(job, unit, plan), plan.width)
   })
 }

@@ -94,6 +94,16 @@ pub fn Line.even_positions(self, board_width: Int, depth: Int) -> List<Int> {
   @set(steps)
 }
 
+// Returns what each gap's mean width would be at a step of zero, less any word space.
+pub fn Line.means_at_zero(self, depth: Int) -> List<Fraction> {
+  List.filled_by(@letters.size - 1, gap => @width_to_even(gap, 0, depth))
+}
+
+// Returns the least width at which none of those means is below `least_mean`.
+pub fn Line.length_at(self, means_at_zero: [Fraction], least_mean: Int) -> Int {
+  @width_with(means_at_zero.map(mean => -mean.sub(whole(least_mean)).floor()))
+}
+
 fn Line.width_to_even(self, gap: Int, step: Int, depth: Int) -> Fraction {
   mean_gap(@letters[gap], @letters[gap + 1], step, depth).sub(whole(@spaces[gap + 1]))
 }
