@@ -2,7 +2,7 @@
 // gap that can still take one, and to the leftmost of equals.
 part proofs/evening
 
-import ./fraction { Fraction, is_at_most, is_less, whole }
+import ./fraction { Fraction, floor_of, is_at_most, is_less, whole }
 import ./packing { Clearances, has_steps, none_is_tighter }
 
 // Says that `other` is a way to place the same row within the same span.

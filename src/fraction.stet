@@ -39,6 +39,8 @@ pub spec fn is_at_most(a: Fraction, a_extra: Int, b: Fraction, b_extra: Int) -> 
   (a.over() + a_extra * a.under()) * b.under() <= (b.over() + b_extra * b.under()) * a.under()
 }
 
+pub spec fn floor_of(value: Fraction) -> Int { value.over().floor_div(value.under()) }
+
 pub fn whole(n: Int) -> Fraction {
   claim result.over() == n and result.under() == 1
 

@@ -3,10 +3,10 @@ part proofs/layout
 
 import ./clearance { closest_step, is_clear_at }
 import ./evening { even_out, is_as_even_as, is_rival, step_at }
-import ./fraction { Fraction, is_at_most }
+import ./fraction { Fraction, floor_of, is_at_most }
 import ./gap { Gap }
 import ./letter { Length, Letter, PositiveLength }
-import ./packing { Clearances }
+import ./packing { Clearances, has_steps, none_is_tighter }
 import ./profile { profile }
 import ./wording { Wording }
 
@@ -23,6 +23,7 @@ pub type Layout {
   row: Clearances,
 }
   claim @positions.size == @wording.slots.size == @gaps.size + 1
+  claim are_safe(@row, @wording, @rules) and are_tight(@row, @wording, @rules)
 
   // No two letters are closer than the minimum, whether or not they're neighbors, and no part of
   // one is inside another or hooked into it.
@@ -128,9 +129,59 @@ spec fn in_order(first: Letter, second: Letter, step: Int) -> Bool {
   step > 0 and step + second.width > first.width
 }
 
+// A gap's mean width, less any word space. It's rounded down, which changes no comparison with a
+// whole gap.
+spec fn whole_mean(wording: Wording, rules: Rules, gaps: [Gap], i: Int, step: Int) -> Int {
+  floor_of(gaps[i].mean_at_zero) + step - room_for_spaces(wording, rules, i, i + 1)
+}
+
+spec fn has_gaps_of(
+  wording: Wording,
+  rules: Rules,
+  gaps: [Gap],
+  positions: [Int],
+  gap: Int,
+) -> Bool {
+  positions.size == wording.slots.size == gaps.size + 1 and every i in 0..gaps.size {
+    whole_mean(wording, rules, gaps, i, step_at(positions, i)) >= gap
+  }
+}
+
+// Says that no mean gap, less any word space, is below `gap`.
+pub spec fn Layout.reaches(self, gap: Int) -> Bool {
+  has_gaps_of(@wording, @rules, @gaps, @positions, gap)
+}
+
+// Says that there's no way to set the line in this length with no mean gap below `gap`.
+pub spec fn Layout.cannot_take(self, gap: Int, length: Int) -> Bool {
+  every other: List<Int> {
+    if would_fit(@wording, @rules, length + 2 * @rules.margin, other) {
+      not has_gaps_of(@wording, @rules, @gaps, other, gap)
+    }
+  }
+}
+
+pub spec fn Layout.length(self) -> Int { length_of(@wording, @positions) }
+pub spec fn Layout.room(self) -> Int { @board_width - 2 * @rules.margin }
+
+pub spec fn Layout.is_full(self) -> Bool { @positions.size == 1 or @length() == @room() }
+
+pub spec fn Layout.is_aligned(self, align: Align) -> Bool {
+  (before, after) = (@positions[0], @board_width - right_end(@wording, @positions))
+  match align {
+    :left => before == @rules.margin
+    :center => 0 <= after - before <= 1
+    :right => after == @rules.margin
+  }
+}
+
+pub spec fn least_width(wording: Wording, rules: Rules) -> Int {
+  needed_width(wording, rules, clearances(wording, rules))
+}
+
 // Spreads the line from margin to margin.
 pub fn fit(wording: Wording, rules: Rules, board_width: Int) -> Layout {
-  spec least = needed_width(wording, rules, clearances(wording, rules))
+  spec least = least_width(wording, rules)
   claim if board_width < least { fails TooWide { needed } and needed == least } else { succeeds }
 
   // There's no way to fit the letters on a narrower board than a refusal asks for.
@@ -172,17 +223,44 @@ pub fn fit(wording: Wording, rules: Rules, board_width: Int) -> Layout {
 // Returns the narrowest mean gap, less any word space and rounded down. A single letter has none.
 // Since the gaps are even, the line would have to be longer for all of them to reach one more.
 pub fn Layout.narrowest_gap(self) -> Int? {
-  means = means_to_even(@wording, @rules, @gaps)
-  List.filled_by(means.size, i => means[i].floor() + @positions[i + 1] - @positions[i]).min()
+  claim (result is none) == (@positions.size == 1)
+  claim if result is some(gap) { @reaches(gap) and not @reaches(gap + 1) }
+
+  means = @whole_means_at_zero()
+  List.filled_by(means.size, i => means[i] + @positions[i + 1] - @positions[i]).min()
 }
 
 // Shortens the line to the least length in which every mean gap, less any word space, is at least
-// `gap`. It has to be that long already.
+// `gap`.
 pub fn Layout.close_up(edit self, gap: Int, align: Align) {
-  means = means_to_even(@wording, @rules, @gaps)
-  span = @row.span(means.map(mean => gap - mean.floor()))
+  proved require @reaches(gap)
+  claim @reaches(gap) and @cannot_take(gap, @length() - 1) and @is_aligned(align)
+  claim identical(@wording, old @wording) and identical(@gaps, old @gaps)
+  claim @rules == old @rules and @board_width == old @board_width
+
+  steps = @whole_means_at_zero().map(mean => gap - mean)
+  packed = @row.pack_left(steps)
+  span = packed[steps.size]
+  proof what_fits_is_allowed(@wording, @rules, @row)
+  proof packed_is_shortest(@wording, @rules, @gaps, @row, gap, steps, packed)
+  prove would_fit(@wording, @rules, @board_width, @positions)
+
   spare = @board_width - 2 * @rules.margin - @wording.last_letter().width - span
-  @positions = spread(@wording, @rules, @row, @gaps, @rules.margin + align.indent(spare), span)
+  prove spare >= 0 and (steps.size > 0 or span == 0)
+  positions = spread(@wording, @rules, @row, @gaps, @rules.margin + align.indent(spare), span)
+  proof even_gaps_reach(@wording, @rules, @gaps, positions, packed, gap)
+  @positions = positions
+}
+
+// Returns each gap's mean width at a step of zero, less any word space and rounded down.
+fn Layout.whole_means_at_zero(self) -> List<Int> {
+  claim result.size == @gaps.size
+  claim every i in 0..result.size { result[i] == whole_mean(@wording, @rules, @gaps, i, 0) }
+
+  List.filled_by(
+    @gaps.size,
+    i => @gaps[i].mean_at_zero.floor() - word_space(@wording, @rules, i, i + 1),
+  )
 }
 
 // Returns how much of a line's spare room goes on its left.
@@ -203,13 +281,24 @@ fn spread(
   left: Int,
   span: Int,
 ) -> List<Int> {
+  proved require are_safe(row, wording, rules), gaps.size == wording.slots.size - 1
+  proved require left >= 0, row.least_span() <= span
+  claim row.allow(result) and keeps_spaces(wording, rules, result)
+  claim every i in 0..result.size {
+    left <= result[i] and result[i] + wording.letter(i).width <= right_end(wording, result)
+  }
+
+  claim result[0] == left and (gaps.size == 0 or result[gaps.size] == left + span)
+  claim every other: List<Int> {
+    if is_rival(row, span, other) { is_no_evener(other, result, wording, rules, gaps) }
+  }
+
   means = means_to_even(wording, rules, gaps)
   offsets: List<Int> = if gaps.is_empty() { [0] } else { even_out(row, means, span) }
 
   positions = offsets.map(offset => left + offset)
-  spec board_width = length_of(wording, positions) + 2 * rules.margin
   proof allowed_is_safe(wording, rules, row, positions)
-  proof even_row_is_even_line(wording, rules, board_width, gaps, row, means, offsets, positions)
+  proof even_row_is_even_line(wording, rules, span, gaps, row, means, offsets, positions)
   positions
 }
 

@@ -1,7 +1,7 @@
 // Sets all of the wording's lines on one board.
-import ./layout { Align, Layout, Rules, TooWide }
-import ./stacking { Page }
-import ./wording { Wording }
+import ./layout { Align, Layout, Rules, TooWide, least_width }
+import ./stacking { Page, TooHigh }
+import ./wording { Extent, Wording }
 
 // What the sign maker asks for, besides the rules that each line keeps.
 pub data Plan { width: Int, height: Int?, gap: Int?, align: Align, leading: Int }
@@ -13,23 +13,141 @@ pub type Sign {
   pub readonly lines: List<Layout>,
   pub readonly page: Page,
 }
+  claim @lines.size == @page.baselines.size > 0 and @page.height == (@plan.height else @page.height)
 
-pub fn set(wordings: [Wording], rules: Rules, plan: Plan) -> Sign {
-  var lines = fit_all(wordings, rules, plan.width)
-  gap = common_gap(lines, plan.gap)
-  for edit line in lines {
-    stays_full = plan.gap != gap and line.narrowest_gap() == gap
-    if not stays_full { line.close_up(gap, plan.align) }
+  // Layout's claims keep each line's letters apart, and inside the side margins.
+  claim every line in @lines { line.rules == @rules and line.board_width == @plan.width }
+
+  // Every letter is inside the top and bottom margins.
+  claim every i, line in @lines {
+    every at in 0..line.positions.size {
+      top_of(line, @page.baselines[i], at) >= @rules.margin
+        and foot_of(line, @page.baselines[i], at) <= @page.height - @rules.margin
+    }
   }
 
-  page = stacking.stack(wordings.map(line => line.extent()), rules, plan.leading, plan.height)
+  // Every letter is wholly the minimum above each letter of every later line.
+  claim every j in 0..@lines.size {
+    every i in 0..j {
+      is_above(@lines[i], @page.baselines[i], @lines[j], @page.baselines[j], @rules.minimum)
+    }
+  }
+
+  // The sign's gap is the one that's wanted, or else a smaller one beyond which some line can't go.
+  claim @gap <= (@plan.gap else @gap)
+  claim @plan.gap == @gap
+    or any line in @lines { line.cannot_take(@gap + 1, line.room()) }
+    or (@plan.gap is none and every line in @lines { line.positions.size == 1 })
+
+  claim every line in @lines { is_matched(line, @gap, @plan) }
+
+// These are how far a letter's highest and lowest points are from the page's top.
+spec fn top_of(line: Layout, baseline: Int, at: Int) -> Int {
+  baseline - line.wording.letter(at).top
+}
+
+spec fn foot_of(line: Layout, baseline: Int, at: Int) -> Int {
+  baseline - line.wording.letter(at).bottom
+}
+
+spec fn is_above(
+  upper: Layout,
+  upper_baseline: Int,
+  lower: Layout,
+  lower_baseline: Int,
+  minimum: Int,
+) -> Bool {
+  every a in 0..upper.positions.size {
+    every b in 0..lower.positions.size {
+      top_of(lower, lower_baseline, b) - foot_of(upper, upper_baseline, a) >= minimum
+    }
+  }
+}
+
+// Says that no mean gap is below the sign's, and that the line is as short as that allows. But if
+// that isn't the gap that's wanted, a line that couldn't take one more fills the board.
+spec fn is_matched(line: Layout, gap: Int, plan: Plan) -> Bool {
+  line.reaches(gap)
+    and line.is_aligned(plan.align)
+    and if plan.gap != gap and line.cannot_take(gap + 1, line.room()) {
+      line.length() == line.room()
+    } else {
+      line.cannot_take(gap, line.length() - 1)
+    }
+}
+
+spec fn sets(line: Layout, wording: Wording, rules: Rules, board_width: Int) -> Bool {
+  identical(line.wording, wording) and line.rules == rules and line.board_width == board_width
+}
+
+spec fn is_most_needed(width: Int, wordings: [Wording], rules: Rules) -> Bool {
+  every line in wordings { least_width(line, rules) <= width }
+    and any line in wordings { least_width(line, rules) == width }
+}
+
+pub fn set(wordings: [Wording], rules: Rules, plan: Plan) -> Sign {
+  require wordings.size > 0
+  claim if succeeds {
+    result.rules == rules
+      and result.plan == plan
+      and result.lines.size == wordings.size
+      and every i in 0..wordings.size { identical(result.lines[i].wording, wordings[i]) }
+  }
+
+  // A refusal names the most width that any line needs, or else the least height. The gap and the
+  // leading that are wanted play no part.
+  spec lowest = stacking.least_height(extents(wordings), rules)
+  claim if any line in wordings { least_width(line, rules) > plan.width } {
+    fails TooWide { needed } and is_most_needed(needed, wordings, rules)
+  } else if plan.height is some(given) and given < lowest {
+    fails TooHigh { needed, .. } and needed == lowest
+  } else {
+    succeeds
+  }
+
+  var lines = fit_all(wordings, rules, plan.width)
+  gap = common_gap(lines, plan.gap)
+  spec full = lines
+  for i, edit line in lines {
+    invariant lines.size == full.size
+    invariant every k in i..lines.size { identical(lines[k], full[k]) }
+    invariant every k in 0..i {
+      sets(lines[k], wordings[k], rules, plan.width)
+        and identical(lines[k].gaps, full[k].gaps)
+        and is_matched(lines[k], gap, plan)
+    }
+
+    match_line(edit line, gap, plan)
+  }
+
+  page = stacking.stack(extents(wordings), rules, plan.leading, plan.height)
   Sign { rules, plan, gap, lines, page }
 }
 
+fn extents(wordings: [Wording]) -> List<Extent> { wordings.map(line => line.extent()) }
+
 // Spreads each line across the whole board. A refusal names the most that any line needs.
 fn fit_all(wordings: [Wording], rules: Rules, board_width: Int) -> List<Layout> {
+  claim if succeeds {
+    result.size == wordings.size and every i in 0..result.size {
+      sets(result[i], wordings[i], rules, board_width) and result[i].is_full()
+    }
+  }
+
+  claim succeeds == every line in wordings { least_width(line, rules) <= board_width }
+  claim if fails TooWide { needed } { is_most_needed(needed, wordings, rules) }
+
   var lines = List<Layout>(), needed = board_width
-  for line in wordings {
+  for at, line in wordings {
+    invariant needed >= board_width
+      and every k in 0..at { least_width(wordings[k], rules) <= needed }
+    invariant needed == board_width or any k in 0..at { least_width(wordings[k], rules) == needed }
+    invariant if needed == board_width {
+      lines.size == at and every k in 0..at {
+        sets(lines[k], wordings[k], rules, board_width) and lines[k].is_full()
+      }
+    }
+
     lines.push(layout.fit(line, rules, board_width)) catch e { needed = max(needed, e.needed) }
   }
 
@@ -37,9 +155,32 @@ fn fit_all(wordings: [Wording], rules: Rules, board_width: Int) -> List<Layout> 
   lines
 }
 
+fn match_line(edit line: Layout, gap: Int, plan: Plan) {
+  proved require line.is_full() and line.reaches(gap)
+  claim is_matched(line, gap, plan)
+  claim sets(line, (old line).wording, (old line).rules, (old line).board_width)
+    and identical(line.gaps, (old line).gaps)
+
+  proof layout.full_line_takes_what_it_reaches(line, gap + 1)
+  stays_full = plan.gap != gap and line.narrowest_gap() == gap
+  if not stays_full { line.close_up(gap, plan.align) }
+}
+
 // Returns the largest gap, up to the one that's wanted, that every line can take. A line that fills
 // the board can take its narrowest gap and no more.
 fn common_gap(full_lines: [Layout], wanted: Int?) -> Int {
+  proved require every line in full_lines { line.is_full() }
+  claim result <= (wanted else result) and every line in full_lines { line.reaches(result) }
+  claim wanted == result
+    or any line in full_lines { line.cannot_take(result + 1, line.room()) }
+    or (wanted is none and every line in full_lines { line.positions.size == 1 })
+
+  prove every line in full_lines {
+    every gap: Int { line.cannot_take(gap, line.room()) == not line.reaches(gap) }
+  } by {
+    layout.full_line_takes_what_it_reaches(line, gap)
+  }
+
   var limits = full_lines.filter_map(line => line.narrowest_gap())
   if wanted is some(gap) { limits.push(gap) }
 

@@ -48,13 +48,16 @@ spec fn all_are_used(shapes: [Letter], slots: [Slot]) -> Bool {
   }
 }
 
+spec fn can_spell(font: Font, names: [Char]) -> Bool {
+  names.any(name => name != ' ') and names.all(name => name == ' ' or font.letters.has(name))
+}
+
 // Spaces at either end are ignored.
 pub fn spell(font: Font, text: Str) -> Wording {
   spec typed = text.trim_chars(" ").char_list()
   claim if succeeds { spells(result.shapes, result.slots, font, typed) }
   claim if succeeds { all_are_used(result.shapes, result.slots) }
-  claim succeeds
-    == (typed.any(name => name != ' ') and typed.all(name => name == ' ' or font.letters.has(name)))
+  claim succeeds == can_spell(font, typed)
 
   names = text.trim_chars(" ").char_list()
   var shapes = List<Letter>(), slots = List<Slot>(), missing = Set<Char>(), spaces = 0
@@ -89,6 +92,18 @@ pub fn spell(font: Font, text: Str) -> Wording {
 
 // A newline starts a new line, and lines with no letters are dropped.
 pub fn spell_lines(font: Font, text: Str) -> List<Wording> {
+  spec wanted = lines_with_letters(text)
+  claim if succeeds {
+    0 < result.size == wanted.size and every i, line in result {
+      spells(line.shapes, line.slots, font, wanted[i].trim_chars(" ").char_list())
+        and all_are_used(line.shapes, line.slots)
+    }
+  }
+
+  claim succeeds
+    == (wanted.size > 0
+      and every line in wanted { can_spell(font, line.trim_chars(" ").char_list()) })
+
   typed = lines_with_letters(text)
   if typed.is_empty() { fail BadWording.blank }
 
@@ -112,7 +127,15 @@ pub fn check_strokes(lines: [Wording]) {
   }
 
   var shapes = List<Letter>()
-  for line in lines {
+  for i, line in lines {
+    invariant every k in 0..i {
+      every shape in lines[k].shapes { shapes.has(shape) }
+    }
+
+    invariant every shape in shapes {
+      any other in lines { other.shapes.has(shape) }
+    }
+
     for shape in line.shapes { shapes.push_unique(shape) }
   }
 
@@ -137,6 +160,13 @@ pub fn Wording.spaces_between(self, earlier: Int, later: Int) -> Size {
 
 // Returns the heights of the line's lowest and highest points.
 pub fn Wording.extent(self) -> Extent {
+  claim every at in 0..@slots.size {
+    result.bottom <= @letter(at).bottom <= @letter(at).top <= result.top
+  }
+
+  claim any at in 0..@slots.size { @letter(at).bottom == result.bottom }
+  claim any at in 0..@slots.size { @letter(at).top == result.top }
+
   var bottom = @letter(0).bottom, top = @letter(0).top
   for at in 1..@slots.size {
     bottom = min(bottom, @letter(at).bottom)

@@ -140,8 +140,6 @@ proof fn order_carries_over(a: Fraction, b: Fraction, c: Fraction) {
   claim not is_less(a, c)
 }
 
-spec fn floor_of(value: Fraction) -> Int { value.over().floor_div(value.under()) }
-
 spec fn is_remainder(rest: Fraction, value: Fraction) -> Bool {
   opaque
   rest.is_ratio(value.over() - floor_of(value) * value.under(), value.under())

@@ -68,27 +68,23 @@ spec fn leave_out_spaces(means: [Fraction], wording: Wording, rules: Rules, gaps
 proof fn even_row_is_even_line(
   wording: Wording,
   rules: Rules,
-  board_width: Int,
+  span: Int,
   gaps: [Gap],
   row: Clearances,
   means: [Fraction],
   offsets: [Int],
   positions: [Int],
 ) {
-  require are_safe(row, wording, rules), are_tight(row, wording, rules)
+  require row.behind.size == wording.slots.size
   require leave_out_spaces(means, wording, rules, gaps),
     positions.size == offsets.size == gaps.size + 1
   require every i in 0..offsets.size { positions[i] == positions[0] + offsets[i] }
   require gaps.size == 0 or every other: List<Int> {
-    if is_rival(row, board_width - 2 * rules.margin - wording.last_letter().width, other) {
-      is_as_even_as(offsets, other, means)
-    }
+    if is_rival(row, span, other) { is_as_even_as(offsets, other, means) }
   }
 
   claim every other: List<Int> {
-    if would_fit(wording, rules, board_width, other) {
-      is_no_evener(other, positions, wording, rules, gaps)
-    }
+    if is_rival(row, span, other) { is_no_evener(other, positions, wording, rules, gaps) }
   } by {
     prove gaps.size == 0 or is_as_even_as(offsets, other, means)
     prove every cut in 0..gaps.size {
@@ -131,4 +127,91 @@ proof fn compare_sums(
     b_sum.is_sum(b, b_added),
     is_at_most(a_sum, a_extra, b_sum, b_extra)
   claim is_at_most(a, a_extra + a_added, b, b_extra + b_added)
+}
+
+// Packing the row with the steps that just reach a gap gives the least length that does.
+proof fn packed_is_shortest(
+  wording: Wording,
+  rules: Rules,
+  gaps: [Gap],
+  row: Clearances,
+  gap: Int,
+  steps: [Int],
+  packed: [Int],
+) {
+  require are_safe(row, wording, rules), are_tight(row, wording, rules)
+  require packed.size == wording.slots.size == gaps.size + 1 == steps.size + 1, packed[0] == 0
+  require every i in 0..steps.size { whole_mean(wording, rules, gaps, i, steps[i]) == gap }
+  require every j in 1..packed.size { row.is_held(steps, packed, j, packed[j]) }
+  claim every board_width: Int, other: List<Int> {
+    if would_fit(wording, rules, board_width, other)
+        and has_gaps_of(wording, rules, gaps, other, gap) {
+      board_width >= right_end(wording, packed) + 2 * rules.margin
+    }
+  } by {
+    what_fits_is_allowed(wording, rules, row)
+    none_is_tighter(row, steps, packed, other, steps.size)
+  }
+}
+
+// If a gap of an even line fell short, `other` would widen it, and so cut another to as little.
+proof fn even_gaps_reach(
+  wording: Wording,
+  rules: Rules,
+  gaps: [Gap],
+  positions: [Int],
+  other: [Int],
+  gap: Int,
+) {
+  require is_no_evener(other, positions, wording, rules, gaps)
+  require has_gaps_of(wording, rules, gaps, other, gap)
+  claim has_gaps_of(wording, rules, gaps, positions, gap)
+
+  prove every cut in 0..gaps.size {
+    every wider in 0..gaps.size {
+      if is_at_most(
+        gaps[cut].mean_at_zero,
+        step_at(other, cut) - room_for_spaces(wording, rules, cut, cut + 1),
+        gaps[wider].mean_at_zero,
+        step_at(positions, wider) - room_for_spaces(wording, rules, wider, wider + 1),
+      ) {
+        whole_mean(wording, rules, gaps, wider, step_at(positions, wider)) >= gap
+      }
+    }
+  } by {
+    floors_keep_order(
+      gaps[cut].mean_at_zero,
+      step_at(other, cut) - room_for_spaces(wording, rules, cut, cut + 1),
+      gaps[wider].mean_at_zero,
+      step_at(positions, wider) - room_for_spaces(wording, rules, wider, wider + 1),
+    )
+  }
+}
+
+proof fn floors_keep_order(a: Fraction, a_extra: Int, b: Fraction, b_extra: Int) {
+  require is_at_most(a, a_extra, b, b_extra)
+  claim floor_of(a) + a_extra <= floor_of(b) + b_extra
+
+  (a_whole, b_above) = (floor_of(a) + a_extra, floor_of(b) + b_extra + 1)
+  (a_over, b_over) = (a.over() + a_extra * a.under(), b.over() + b_extra * b.under())
+  prove a_whole * a.under() <= a_over and b_over < b_above * b.under()
+  mul_monotonic(a_whole * a.under(), a_over, b.under())
+  mul_monotonic(b_over + 1, b_above * b.under(), a.under())
+  prove a_whole * (a.under() * b.under()) < b_above * (a.under() * b.under())
+}
+
+// A line that fills the board can take just the gaps that it has.
+pub proof fn full_line_takes_what_it_reaches(line: Layout, gap: Int) {
+  require line.is_full()
+  claim line.cannot_take(gap, line.room()) == not line.reaches(gap)
+
+  prove would_fit(line.wording, line.rules, line.room() + 2 * line.rules.margin, line.positions)
+  prove every other: List<Int> {
+    if would_fit(line.wording, line.rules, line.room() + 2 * line.rules.margin, other)
+        and has_gaps_of(line.wording, line.rules, line.gaps, other, gap) {
+      line.reaches(gap)
+    }
+  } by {
+    even_gaps_reach(line.wording, line.rules, line.gaps, line.positions, other, gap)
+  }
 }
