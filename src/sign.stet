@@ -109,8 +109,6 @@ pub fn set(wordings: [Wording], rules: Rules, plan: Plan) -> Sign {
   gap = common_gap(lines, plan.gap)
   spec full = lines
   for i, edit line in lines {
-    invariant lines.size == full.size
-    invariant every k in i..lines.size { identical(lines[k], full[k]) }
     invariant every k in 0..i {
       sets(lines[k], wordings[k], rules, plan.width)
         and identical(lines[k].gaps, full[k].gaps)

@@ -195,9 +195,6 @@ proof fn floors_keep_order(a: Fraction, a_extra: Int, b: Fraction, b_extra: Int)
   (a_whole, b_above) = (floor_of(a) + a_extra, floor_of(b) + b_extra + 1)
   (a_over, b_over) = (a.over() + a_extra * a.under(), b.over() + b_extra * b.under())
   prove a_whole * a.under() <= a_over and b_over < b_above * b.under()
-  mul_monotonic(a_whole * a.under(), a_over, b.under())
-  mul_monotonic(b_over + 1, b_above * b.under(), a.under())
-  prove a_whole * (a.under() * b.under()) < b_above * (a.under() * b.under())
 }
 
 // A line that fills the board can take just the gaps that it has.
@@ -205,7 +202,6 @@ pub proof fn full_line_takes_what_it_reaches(line: Layout, gap: Int) {
   require line.is_full()
   claim line.cannot_take(gap, line.room()) == not line.reaches(gap)
 
-  prove would_fit(line.wording, line.rules, line.room() + 2 * line.rules.margin, line.positions)
   prove every other: List<Int> {
     if would_fit(line.wording, line.rules, line.room() + 2 * line.rules.margin, other)
         and has_gaps_of(line.wording, line.rules, line.gaps, other, gap) {

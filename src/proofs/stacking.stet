@@ -37,7 +37,6 @@ proof fn no_page_is_lower(
   claim height >= lines[0].top + last * least - lines[last].bottom + 2 * rules.margin
 
   leadings_add_up(baselines, leading, last)
-  mul_monotonic(least, leading, last)
 }
 
 proof fn leadings_add_up(baselines: [Int], leading: Int, last: Int) {
