@@ -75,3 +75,24 @@ test "$code" = 2
 test ! -s table
 test "$(cat refusal)" = 'signspace: strokes overlap in "O": merge them into one outline'
 cmp sign.svg earlier.svg
+
+echo "2,000 letters in 200 lines, at one gap"
+lines=$(awk 'BEGIN { for (i = 0; i < 100; i++) print "T.T RAILWAY\nQUAY, HOTEL" }')
+"$PROGRAM" "$font" "$lines" --width 900 --margin 30 --minimum 5 --gap 35 -o sign.svg > table
+expect_letters 2000
+test "$(grep -c '^Line' table)" = 200
+
+echo "40,000 lines of the tallest letter, on the lowest board that takes them"
+echo '{"letters": {"I": [[[0, -100000000], [1, -100000000], [1, 100000000]]]}}' > tall.json
+lines=$(awk 'BEGIN { for (i = 0; i < 40000; i++) print "I" }')
+set -- tall.json "$lines" --width 200000001 --margin 100000000 --minimum 100000000 -o sign.svg
+cp sign.svg earlier.svg
+code=0
+"$PROGRAM" "$@" --height 12000099999999 > table 2> refusal || code=$?
+test "$code" = 1
+test ! -s table
+grep -q 'needs a height of 12000100000000,' refusal
+cmp sign.svg earlier.svg
+"$PROGRAM" "$@" --height 12000100000000 > table
+expect_letters 40000
+grep -q '^Line 40000, baseline 11999900000000\.$' table
