@@ -1,8 +1,8 @@
 # signspace
 
-Spaces a line of sign letters by the exact area between their outlines, and fits it to a board
-without letting any two come closer than a minimum. It saves a full-size SVG and prints a spacing
-table.
+Spaces sign letters by the exact area between their outlines, and fits one or more lines of them to
+a board without letting any two come closer than a minimum. It saves a full-size SVG and prints a
+spacing table for each line.
 
 ## Running it
 
@@ -26,11 +26,15 @@ All lengths are whole numbers of the font's units.
 | Option | Meaning | Default |
 |-|-|-|
 | `--width` | The board's width | required |
+| `--height` | The board's height | the lettering and two margins |
 | `-o`, `--out` | Where to save the SVG | required |
-| `--margin` | Room at each end. The line fills the rest, so raise this to set it tighter | 0 |
+| `--margin` | Room at each of the four edges | 0 |
 | `--minimum` | The least distance between any two letters, in any direction | 1 |
 | `--depth` | How far to look into an open letter such as C, from the tip of its shorter arm. A gap also counts as at most this much wider than its narrowest | 1/6 of the font's tallest letter |
 | `--space` | Extra room for each space in the wording | 1/3 of the font's tallest letter |
+| `--gap` | The mean gap that you want, from 0 up. It's tightened if a line wouldn't fit | as wide as the board allows |
+| `--align` | Where a shorter line or a single letter goes: `left`, `center` or `right` | `center` |
+| `--leading` | The distance that you want between baselines, from 1 up | 4/3 of the font's tallest letter |
 
 It exits with 1 if the wording can't fit, 2 for a bad option, font or wording, and 3 if a file
 can't be read or written.
@@ -39,7 +43,52 @@ The depth doesn't limit tucking under or over one arm, so a full stop goes under
 over an L's foot, whatever the depth.
 
 The wording can be any length, but the command is meant for up to about 2,000 letters, and slows
-down sharply beyond that.
+down sharply beyond that. Each line's letters are measured afresh, so ten lines take about as long
+as ten runs.
+
+## Several lines
+
+A newline in the wording starts a new line. Lines with no letters are dropped, and spaces at a
+line's ends are ignored.
+
+    $ tmp/signspace fonts/block.json 'HAVANA
+    CAFE' --width 560 --margin 30 --minimum 5 --gap 35 -o tmp/cafe.svg
+    Width 560, height 312, margin 30, minimum 5, depth 19. One unit is 1 mm.
+
+    Line 1, baseline 130.
+    Letter  Left  Right  Space  Height  Mean gap     Area  Exact area
+    H         30     98
+    A        112    196      0     100     27.69  2769.12  47075/17
+    V        189    273      0     100     27.00  2700.00  2700
+    A        266    350      0     100     27.00  2700.00  2700
+    N        363    433      0     100     26.69  2669.12  45375/17
+    A        446    530      0     100     26.69  2669.12  45375/17
+
+    Line 2, baseline 282.
+    Letter  Left  Right  Space  Height  Mean gap     Area  Exact area
+    C        130    196
+    A        206    290      0     100     26.40  2639.52  65988/25
+    F        303    359      0     100     26.69  2669.12  45375/17
+    E        372    430      0     100     26.88  2688.00  2688
+
+**Across.** The sign's gap is the largest whole number, up to `--gap`, that every line can give all
+of its mean gaps, less any word space, and still fit between the margins. So a long line tightens
+the others, even to below zero. Above, it's 26. Each line is as short as that gap allows, and is
+spaced evenly within that length. But unless the sign's gap is `--gap`, a line that couldn't take
+one more runs from margin to margin. Centering rounds to the left.
+
+**Down.** There's one leading throughout. Each line's lowest point is at least the minimum above the
+next line's highest, so a leading that's too small for that is raised. If the lettering and its
+margins would be higher than `--height`, the leading is lowered just enough, but never below that
+least one. The lettering is centered on the board by its highest and lowest points, with any odd
+unit below.
+
+**Refusals** come in this order: missing letters, overlapping strokes, the width, the height. A
+letter is named once for the whole wording, and the width is the most that any line needs. A
+refusal prints no table, and leaves any layout alone. `--gap` and `--leading` never cause one for
+size.
+
+    signspace: the wording needs a height of 261, but the board's is 260
 
 ## The table
 
@@ -50,6 +99,9 @@ height. That's what is evened out, after taking off any word **Space**. Mean gap
 unit of each other, unless the minimum or the letters' order holds one open. **Exact area** is the
 area before rounding. An area can be below zero, where a tight board pushes a letter past the depth
 into an open one.
+
+With several lines or with `--height`, the heading gives the page's height, and each line's table
+has a title with its **baseline**, measured down from the page's top.
 
 ## Fonts
 
@@ -100,34 +152,43 @@ for every run that gives a layout or a refusal.
 **Proved**
 - A letter keeps the shape it was drawn in. The edges that are measured are the sides of the
   polygons that are drawn, and its width runs from its leftmost corner to its rightmost.
-- The line has the font's letter for each one in the wording, in order, and all of its inner spaces.
-  It's fitted by the width, margin, minimum and word space that were given.
+- Each line has the font's letter for each one that was typed on it, in order, and all of its inner
+  spaces. It's fitted by the width, height, margin, minimum, word space, gap and alignment that were
+  given. Cutting the wording into lines is only tested.
 - No point on or inside a letter is closer than the minimum to any point on or inside another,
-  whether or not they're neighbors. Each letter could slide in from the right and keep that
-  distance, so none is in another's hole or hooked into it.
-- Every letter is inside the margins, and starts and ends to the right of those before it. The line
-  runs from margin to margin, and a single letter is centered.
+  whether or not they're neighbors. Each letter could slide into its line from the right and keep
+  that distance, so none is in another's hole or hooked into it. Every letter is wholly the minimum
+  above all those on later lines.
+- Every letter is inside all four margins, and starts and ends to the right of those before it on
+  its line. Each line is aligned as was asked.
+- The lines match, by their measured mean gaps less any word space. None of those is below the
+  sign's gap, which is the largest up to `--gap` that every line can take. A line is as short as
+  that allows, except that it runs from margin to margin if it couldn't take one more and the gap
+  isn't `--gap`.
 - No word space is squeezed: with the spaces taken out, the letters would still keep their distance
   and their order.
-- The width that a refusal names is exact. That board and any wider one are accepted, and on a
+- The width that a refusal names is exact. That board and any wider one are wide enough, and on a
   narrower one no whole-number positions keep the rules above about distance, order, margins and
   word spaces.
-- The gaps are even, by their measured mean widths less any word space. Any other way to fit the
-  letters that widens one gap cuts another down to that gap's width or less. Measuring the widths
-  is only tested.
+- The height that a refusal names is exact too. That board and any higher one are accepted, and on a
+  lower one no single leading keeps the lines apart and inside the margins. The width is refused
+  first, and `--gap` and `--leading` play no part in either refusal.
+- The gaps are even, by their measured mean widths less any word space. Any other way to fit a
+  line's letters in its length that widens one gap cuts another down to that gap's width or less.
+  Measuring the widths is only tested.
 - Adding, subtracting, multiplying, dividing and comparing fractions rounds nothing.
 - No letter in which an overlap is found is drawn, and only the wording's own letters can get it
-  refused for one. They're checked once none is missing, and before the board's width is. Finding
+  refused for one. They're checked once none is missing, and before the board's size is. Finding
   the overlaps is only tested.
 - The layout is saved only after the wording has been found to fit and `--out` has been found not to
   be the font. No other file is changed.
-- A run that succeeds has saved a layout and printed a table, and both are made from the same
+- A run that succeeds has saved a layout and printed the tables, and both are made from the same
   positions.
 
 **Only tested**
 
-Most of these are compared exactly with a slow model, in src/model.tests, on random jobs that run
-through the whole command.
+Most of these are compared exactly with a slow model, in src/model.tests and src/sign_model.tests,
+on random jobs that run through the whole command.
 - Areas, heights and mean gaps are those of the right region, between the right two letters, and go
   no further into an open letter than the depth that was given. They're compared on small letters,
   and with lengths up to their limits.
@@ -138,7 +199,10 @@ through the whole command.
   That's compared with a model of its own, in src/stroke_model.tests, on letters whose polygons
   cross, touch and nest, at small sizes and near the limits.
 - A spare unit goes to the leftmost of equal gaps.
-- Reading the options and the font's JSON, and the default depth and word space.
+- The leading is the one that was wanted, raised or lowered just enough, and the lettering is
+  centered on the page.
+- A missing letter is named once, in order, across all the lines.
+- Reading the options and the font's JSON, and the default depth, word space and leading.
 - A failed save leaves the old layout or the new one.
 - Every run comes to an end.
 
