@@ -1,7 +1,9 @@
 # Notes
 
 ## Open questions about the spec
-None.
+- Should a negative kern be able to bring letters closer than the minimum? Taken just like a word
+  space of that size, it would, and could make them overlap or change places. Rules 1 and 3 forbid
+  that, so the pair closes up only as far as they allow. A smaller `--minimum` lets it go further.
 
 ## Rules that must always hold
 1. No two letters on the sign come closer than the minimum, in any direction, even when they aren't
@@ -10,15 +12,18 @@ None.
 3. Every letter is on the board, inside all four margins, in the order of the wording.
 4. Wording is refused only if it can't fit, and the width or height that I'm told it needs is the
    least that works. `--gap` and `--leading` never cause a refusal for size.
-5. A line's gaps are even: none is left narrow while it could take room from a wider one.
+5. A line's gaps are even, less any word space or kern: none is left narrow while it could take room
+   from a wider one.
 6. The layout is full size, and shows the letters where the tables say they are.
 7. No layout is saved with a letter whose strokes overlap, as README.md defines that.
 8. The check for overlaps changes no table, layout or refusal for wording whose letters don't
    overlap.
-9. The lines match: no mean gap is below the sign's gap, and a line is longer than that needs only
-   if it couldn't take one more.
+9. The lines match: no mean gap, less any word space or kern, is below the sign's gap, and a line is
+   longer than that needs only if it couldn't take one more.
 10. Lines never interlock: each one's lowest point is at least the minimum above the next one's
     highest.
+11. A kern applies to just the pair that I named, wherever it comes on the sign.
+12. The table's mean gaps and areas are the true ones, with any kern included.
 
 ## Other rules that a user would notice
 - Each letter starts and ends at least a unit to the right of the one before, so a full stop never
@@ -27,6 +32,11 @@ None.
   another.
 - A word space is never squeezed, and counts toward the width that's needed. Spaces at either end of
   a line are ignored.
+- Where letters that aren't neighbors hold each other apart, as in T.T, the kerns between them are
+  added up. A total above zero is never squeezed. One below zero takes nothing from the minimum, or
+  from a word space between them.
+- A kern's number may have a plus sign or leading zeros. Only the ordinary space is refused in a
+  pair, so one with a tab or a newline is just never used.
 - Only a line feed starts a new line. A carriage return or a tab is refused as a letter that the
   font lacks.
 - Letters that share no height have an area of 0, and are spaced by their bounding boxes.
