@@ -1,6 +1,7 @@
-// Looks up the letters of the wording in the font.
+// Looks up the letters of the wording in the font, and the kerns between them.
 import json
 import ./font { Font }
+import ./kerning { Kerns, Pair }
 import ./letter { Letter }
 import ./strokes
 
@@ -9,8 +10,9 @@ import ./strokes
 pub data Wording { shapes: List<Letter>, slots: List<Slot> }
   where slots.size > 0, every slot in slots { slot.shape < shapes.size }
 
-// One letter of the line. `spaces` counts all the word spaces between it and the first letter.
-pub data Slot { shape: Size, spaces: Size }
+// One letter of the line. `spaces` counts all the word spaces between it and the first letter, and
+// `kerning` adds up all the kerns.
+pub data Slot { shape: Size, spaces: Size, kerning: Int }
 
 // How far a line reaches up and down, measured upward from its baseline.
 pub data Extent { bottom: Int, top: Int }
@@ -53,14 +55,15 @@ spec fn can_spell(font: Font, names: [Char]) -> Bool {
 }
 
 // Spaces at either end are ignored.
-pub fn spell(font: Font, text: Str) -> Wording {
+pub fn spell(font: Font, text: Str, kerns: Kerns = Map()) -> Wording {
   spec typed = text.trim_chars(" ").char_list()
   claim if succeeds { spells(result.shapes, result.slots, font, typed) }
   claim if succeeds { all_are_used(result.shapes, result.slots) }
   claim succeeds == can_spell(font, typed)
 
   names = text.trim_chars(" ").char_list()
-  var shapes = List<Letter>(), slots = List<Slot>(), missing = Set<Char>(), spaces = 0
+  var shapes = List<Letter>(), slots = List<Slot>(), missing = Set<Char>()
+  var spaces = 0, kerning = 0
   for at, name in names {
     invariant every shape in shapes {
       font.letters.get(shape.name) is some(letter) and identical(letter, shape)
@@ -79,7 +82,11 @@ pub fn spell(font: Font, text: Str) -> Wording {
     } else if font.letters.get(name) is some(found) {
       shape = shapes.find_where(known => known.name == name) else shapes.size
       if shape == shapes.size { shapes.push(found) }
-      slots.push(Slot { shape, spaces })
+      if at > 0 and names[at - 1] != ' ' {
+        kerning += kerns.get(Pair { first: names[at - 1], second: name }) else 0
+      }
+
+      slots.push(Slot { shape, spaces, kerning })
     } else {
       missing.add(name)
     }
@@ -91,7 +98,7 @@ pub fn spell(font: Font, text: Str) -> Wording {
 }
 
 // A newline starts a new line, and lines with no letters are dropped.
-pub fn spell_lines(font: Font, text: Str) -> List<Wording> {
+pub fn spell_lines(font: Font, text: Str, kerns: Kerns = Map()) -> List<Wording> {
   spec wanted = lines_with_letters(text)
   claim if succeeds {
     0 < result.size == wanted.size and every i, line in result {
@@ -109,7 +116,7 @@ pub fn spell_lines(font: Font, text: Str) -> List<Wording> {
 
   var lines = List<Wording>(), missing = Set<Char>()
   for line in typed {
-    lines.push(spell(font, line)) catch :missing(names) { missing.extend(names) }
+    lines.push(spell(font, line, kerns)) catch :missing(names) { missing.extend(names) }
   }
 
   if lines.size < typed.size { fail BadWording.missing(missing.keys()) }
@@ -156,6 +163,10 @@ pub fn Wording.last_letter(self) -> read Letter { @letter(@slots.size - 1) }
 
 pub fn Wording.spaces_between(self, earlier: Int, later: Int) -> Size {
   @slots[later].spaces - @slots[earlier].spaces
+}
+
+pub fn Wording.kerning_between(self, earlier: Int, later: Int) -> Int {
+  @slots[later].kerning - @slots[earlier].kerning
 }
 
 // Returns the heights of the line's lowest and highest points.

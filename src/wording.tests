@@ -1,3 +1,4 @@
+import ./kerning
 import ./shapes { small_font }
 
 test "repeated letters share a shape, and only inner spaces count" {
@@ -27,4 +28,24 @@ test "a missing letter is named once across all the lines" {
   expect spell_lines(small_font(), "Ax\nV\nyx\r\n\t") fails BadWording.missing([
     'x', 'y', '\r', '\t',
   ])
+}
+
+// Returns the kern in each gap of each line.
+fn kerns_in(text: Str, values: [Text]) -> List<List<Int>> {
+  spell_lines(small_font(), text, kerning.parse(values)).map(line => {
+    List.filled_by(line.slots.size - 1, gap => line.kerning_between(gap, gap + 1))
+  })
+}
+
+test "a kern goes wherever its letters stand side by side, in that order" {
+  expect kerns_in("AVAVI\n IAV", ["AV=-3"]) == [[-3, 0, -3, 0], [0, -3]]
+  expect kerns_in("IIIAVA", ["II=2", "AV=-3", "VA=5"]) == [[2, 2, 0, -3, 5]]
+}
+
+test "a kern doesn't reach across a space, a letter or a line's end" {
+  expect kerns_in("A V\nA.V\nIA\nVI", ["AV=-3", "A\n=1", "\nV=1"]) == [[0], [0, 0], [0], [0]]
+}
+
+test "a pair that isn't used is ignored, even if the font lacks its letters" {
+  expect kerns_in("AV", ["av=1", "9?=3", "IT=4"]) == [[0]]
 }
