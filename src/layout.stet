@@ -48,8 +48,8 @@ pub type Layout {
   // Every letter is inside the margins.
   claim keeps_margins(@wording, @rules, @board_width, @positions)
 
-  // No word space is squeezed: with the spaces taken out, the letters would still be clear of each
-  // other and in order.
+  // No word space is squeezed, nor is any room that kerns add: with those taken out, the letters
+  // would still be clear of each other and in order.
   claim keeps_spaces(@wording, @rules, @positions)
 
   // The gaps are even: no other way to fit the letters in the same length improves on any of them
@@ -61,7 +61,7 @@ pub type Layout {
   }
 
 // Says that if `other` widens a gap, then it cuts another down to the mean width that the first
-// had, or less. Word spaces don't count toward those widths.
+// had, or less. Word spaces and kerns don't count toward those widths.
 spec fn is_no_evener(
   other: [Int],
   positions: [Int],
@@ -76,9 +76,9 @@ spec fn is_no_evener(
           step_at(other, cut) < step_at(positions, cut)
             and is_at_most(
               gaps[cut].mean_at_zero,
-              step_at(other, cut) - room_for_spaces(wording, rules, cut, cut + 1),
+              step_at(other, cut) - added_room(wording, rules, cut),
               gaps[wider].mean_at_zero,
-              step_at(positions, wider) - room_for_spaces(wording, rules, wider, wider + 1),
+              step_at(positions, wider) - added_room(wording, rules, wider),
             )
         }
       }
@@ -110,7 +110,7 @@ spec fn keeps_spaces(wording: Wording, rules: Rules, positions: [Int]) -> Bool {
       may_follow(
         wording.letter(i),
         wording.letter(j),
-        positions[j] - positions[i] - room_for_spaces(wording, rules, i, j),
+        positions[j] - positions[i] - reserved_room(wording, rules, i, j),
         rules.minimum,
       )
     }
@@ -121,6 +121,20 @@ spec fn room_for_spaces(wording: Wording, rules: Rules, earlier: Int, later: Int
   (wording.slots[later].spaces - wording.slots[earlier].spaces) * rules.word_space
 }
 
+spec fn total_kerning(wording: Wording, earlier: Int, later: Int) -> Int {
+  wording.slots[later].kerning - wording.slots[earlier].kerning
+}
+
+// What comes on top of an even gap.
+spec fn added_room(wording: Wording, rules: Rules, gap: Int) -> Int {
+  room_for_spaces(wording, rules, gap, gap + 1) + total_kerning(wording, gap, gap + 1)
+}
+
+// What comes on top of the least step between two letters.
+spec fn reserved_room(wording: Wording, rules: Rules, earlier: Int, later: Int) -> Int {
+  room_for_spaces(wording, rules, earlier, later) + max(total_kerning(wording, earlier, later), 0)
+}
+
 spec fn may_follow(first: Letter, second: Letter, step: Int, minimum: Int) -> Bool {
   in_order(first, second, step) and is_clear_at(first, second, step, minimum)
 }
@@ -129,10 +143,10 @@ spec fn in_order(first: Letter, second: Letter, step: Int) -> Bool {
   step > 0 and step + second.width > first.width
 }
 
-// A gap's mean width, less any word space. It's rounded down, which changes no comparison with a
-// whole gap.
+// A gap's mean width, less any word space or kern. It's rounded down, which changes no comparison
+// with a whole gap.
 spec fn whole_mean(wording: Wording, rules: Rules, gaps: [Gap], i: Int, step: Int) -> Int {
-  floor_of(gaps[i].mean_at_zero) + step - room_for_spaces(wording, rules, i, i + 1)
+  floor_of(gaps[i].mean_at_zero) + step - added_room(wording, rules, i)
 }
 
 spec fn has_gaps_of(
@@ -147,7 +161,7 @@ spec fn has_gaps_of(
   }
 }
 
-// Says that no mean gap, less any word space, is below `gap`.
+// Says that no mean gap, less any word space or kern, is below `gap`.
 pub spec fn Layout.reaches(self, gap: Int) -> Bool {
   has_gaps_of(@wording, @rules, @gaps, @positions, gap)
 }
@@ -220,8 +234,9 @@ pub fn fit(wording: Wording, rules: Rules, board_width: Int) -> Layout {
   Layout { wording, rules, board_width, positions, gaps, row }
 }
 
-// Returns the narrowest mean gap, less any word space and rounded down. A single letter has none.
-// Since the gaps are even, the line would have to be longer for all of them to reach one more.
+// Returns the narrowest mean gap, less any word space or kern, and rounded down. A single letter
+// has none. Since the gaps are even, the line would have to be longer for all of them to reach one
+// more.
 pub fn Layout.narrowest_gap(self) -> Int? {
   claim (result is none) == (@positions.size == 1)
   claim if result is some(gap) { @reaches(gap) and not @reaches(gap + 1) }
@@ -230,8 +245,8 @@ pub fn Layout.narrowest_gap(self) -> Int? {
   List.filled_by(means.size, i => means[i] + @positions[i + 1] - @positions[i]).min()
 }
 
-// Shortens the line to the least length in which every mean gap, less any word space, is at least
-// `gap`.
+// Shortens the line to the least length in which every mean gap, less any word space or kern, is
+// at least `gap`.
 pub fn Layout.close_up(edit self, gap: Int, align: Align) {
   proved require @reaches(gap)
   claim @reaches(gap) and @cannot_take(gap, @length() - 1) and @is_aligned(align)
@@ -252,14 +267,14 @@ pub fn Layout.close_up(edit self, gap: Int, align: Align) {
   @positions = positions
 }
 
-// Returns each gap's mean width at a step of zero, less any word space and rounded down.
+// Returns each gap's mean width at a step of zero, less any word space or kern, and rounded down.
 fn Layout.whole_means_at_zero(self) -> List<Int> {
   claim result.size == @gaps.size
   claim every i in 0..result.size { result[i] == whole_mean(@wording, @rules, @gaps, i, 0) }
 
   List.filled_by(
     @gaps.size,
-    i => @gaps[i].mean_at_zero.floor() - word_space(@wording, @rules, i, i + 1),
+    i => @gaps[i].mean_at_zero.floor() - space_or_kern(@wording, @rules, i),
   )
 }
 
@@ -302,19 +317,33 @@ fn spread(
   positions
 }
 
-// A word space comes on top of an even gap, so it's left out of the width that's evened.
+// A word space or a kern comes on top of an even gap, so it's left out of the width that's evened.
 fn means_to_even(wording: Wording, rules: Rules, gaps: [Gap]) -> List<Fraction> {
   proved require gaps.size == wording.slots.size - 1
   claim leave_out_spaces(result, wording, rules, gaps)
 
-  List.filled_by(gaps.size, i => gaps[i].mean_width(-word_space(wording, rules, i, i + 1)))
+  List.filled_by(gaps.size, i => gaps[i].mean_width(-space_or_kern(wording, rules, i)))
 }
 
 fn needed_width(wording: Wording, rules: Rules, row: Clearances) -> Int {
   row.least_span() + wording.last_letter().width + 2 * rules.margin
 }
 
-pub fn word_space(wording: Wording, rules: Rules, earlier: Int, later: Int) -> Int {
+pub fn space_or_kern(wording: Wording, rules: Rules, gap: Int) -> Int {
+  claim result == added_room(wording, rules, gap)
+
+  word_space(wording, rules, gap, gap + 1) + wording.kerning_between(gap, gap + 1)
+}
+
+// Kerns can add to the least step between two letters, but never take from it. If they did, letters
+// could come closer than the minimum or change places.
+fn room_to_reserve(wording: Wording, rules: Rules, earlier: Int, later: Int) -> Int {
+  claim result >= 0 and result == reserved_room(wording, rules, earlier, later)
+
+  word_space(wording, rules, earlier, later) + max(wording.kerning_between(earlier, later), 0)
+}
+
+fn word_space(wording: Wording, rules: Rules, earlier: Int, later: Int) -> Int {
   claim result >= 0 and result == room_for_spaces(wording, rules, earlier, later)
 
   wording.spaces_between(earlier, later) * rules.word_space
@@ -326,7 +355,7 @@ fn clearances(wording: Wording, rules: Rules) -> Clearances {
   Wording { shapes, slots } = wording
   by_shape = shapes.map(first => shapes.map(second => least_step(first, second, rules.minimum)))
   behind = List.filled_by(slots.size, j => List.filled_by(j, i => {
-    by_shape[slots[i].shape][slots[j].shape] + word_space(wording, rules, i, j)
+    by_shape[slots[i].shape][slots[j].shape] + room_to_reserve(wording, rules, i, j)
   }))
 
   Clearances { behind }

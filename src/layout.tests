@@ -1,6 +1,7 @@
 import random
 import ./font
 import ./jobs { Job, random_job }
+import ./kerning
 import ./model
 import ./shapes { Scribble, are_too_close, font_of, small_font }
 import ./wording { spell }
@@ -175,4 +176,49 @@ test "a line that's closed up goes against a margin, or is centered, rounding to
 test "closing up stops at the minimum, and evens out the room that it holds open" {
   expect closed_up("III", 40, 0, :left) == [3, 7, 11]
   expect closed_up("T.T", 40, 0, :left) == [3, 14, 15]
+}
+
+fn kerned(text: Str, kerns: [Text], board_width: Int) -> Layout {
+  fit(spell(small_font(), text, kerning.parse(kerns)), usual, board_width)
+}
+
+test "a kern comes on top of an even gap" {
+  expect kerned("IITI", [], 37).positions == [0, 11, 19, 35]
+  expect kerned("IITI", ["II=6"], 43).positions == [0, 17, 25, 41]
+  expect kerned("IITI", ["II=-6"], 31).positions == [0, 5, 13, 29]
+}
+
+test "a kern is taken off before a gap is compared with the sign's" {
+  var line = kerned("III", ["II=-3"], 40)
+  expect line.narrowest_gap() == 20
+  line.close_up(8, :left)
+  expect line.positions == [0, 7, 14]
+}
+
+test "a positive kern counts toward the width that's needed, and isn't squeezed" {
+  expect kerned("III", ["II=3"], 16).positions == [0, 7, 14]
+  expect kerned("III", ["II=3"], 15) fails TooWide { needed: 16 }
+  expect kerned("T.T", ["T.=3"], 24) fails TooWide { needed: 25 }
+}
+
+// Checks that however far the pair is kerned, the line is no tighter than this.
+fn check_tightest(text: Str, pair: Str, tightest: [Int], width: Int) {
+  kerns: List<Text> = ["{pair}={each(-9, -100_000_000)}"]
+  expect kerned(text, kerns, width).positions == tightest
+  expect kerned(text, kerns, width - 1) fails TooWide { needed } and needed == width
+
+  var line = kerned(text, kerns, 99)
+  line.close_up(0, :left)
+  expect line.positions == tightest
+}
+
+test "a negative kern stops at the minimum, and never changes the letters' order" {
+  check_tightest("II", "II", [0, 4], 6)
+  check_tightest("T.T", ".T", [0, 11, 12], 22)
+  check_tightest(".’", ".’", [0, 1], 2)
+}
+
+test "kerns between letters that hold each other apart add up, but don't squeeze a word space" {
+  expect kerned("T.T", ["T.=1", ".T=-1"], 21) fails TooWide { needed: 22 }
+  expect kerned("T. T", ["T.=-3"], 26) fails TooWide { needed: 27 }
 }

@@ -1,7 +1,7 @@
 // Writes a spacing table for each line.
 import unicode
 import ./font { UnitSize }
-import ./layout { Layout, Rules, word_space }
+import ./layout { Layout, Rules, space_or_kern }
 import ./sign { Sign }
 
 const headings: List<Text> = [
@@ -41,13 +41,13 @@ fn letter_cells(layout: Layout, at: Int) -> List<Text> {
   ["{letter.name}", "{left}", "{left + letter.width}"]
 }
 
-// Describes the gap before a letter, with any word space that's in it.
+// Describes the gap before a letter, with any word space or kern that's in it.
 fn gap_cells(layout: Layout, at: Int) -> List<Text> {
   if at == 0 { return [] }
 
   gap = layout.gaps[at - 1]
   step = layout.positions[at] - layout.positions[at - 1]
-  space = word_space(layout.wording, layout.rules, at - 1, at)
+  space = space_or_kern(layout.wording, layout.rules, at - 1)
   area = gap.area(step)
   ["{space}", "{gap.height}", gap.mean_width(step).to_hundredths(), area.to_hundredths(), "{area}"]
 }

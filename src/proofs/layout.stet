@@ -11,11 +11,11 @@ spec fn is_safe_from(first: Letter, second: Letter, least: Int, minimum: Int) ->
 spec fn are_safe(row: Clearances, wording: Wording, rules: Rules) -> Bool {
   row.behind.size == wording.slots.size and every j in 0..wording.slots.size {
     every i in 0..j {
-      room_for_spaces(wording, rules, i, j) >= 0
+      reserved_room(wording, rules, i, j) >= 0
         and is_safe_from(
           wording.letter(i),
           wording.letter(j),
-          row.behind[j][i] - room_for_spaces(wording, rules, i, j),
+          row.behind[j][i] - reserved_room(wording, rules, i, j),
           rules.minimum,
         )
     }
@@ -45,7 +45,7 @@ spec fn are_tight(row: Clearances, wording: Wording, rules: Rules) -> Bool {
       is_barred_below(
         wording.letter(i),
         wording.letter(j),
-        row.behind[j][i] - room_for_spaces(wording, rules, i, j),
+        row.behind[j][i] - reserved_room(wording, rules, i, j),
         rules.minimum,
       )
     }
@@ -61,7 +61,7 @@ proof fn what_fits_is_allowed(wording: Wording, rules: Rules, row: Clearances) {
 
 spec fn leave_out_spaces(means: [Fraction], wording: Wording, rules: Rules, gaps: [Gap]) -> Bool {
   means.size == gaps.size == wording.slots.size - 1 and every i in 0..gaps.size {
-    means[i].is_sum(gaps[i].mean_at_zero, -room_for_spaces(wording, rules, i, i + 1))
+    means[i].is_sum(gaps[i].mean_at_zero, -added_room(wording, rules, i))
   }
 }
 
@@ -92,9 +92,9 @@ proof fn even_row_is_even_line(
         if is_at_most(means[cut], step_at(other, cut), means[wider], step_at(offsets, wider)) {
           is_at_most(
             gaps[cut].mean_at_zero,
-            step_at(other, cut) - room_for_spaces(wording, rules, cut, cut + 1),
+            step_at(other, cut) - added_room(wording, rules, cut),
             gaps[wider].mean_at_zero,
-            step_at(positions, wider) - room_for_spaces(wording, rules, wider, wider + 1),
+            step_at(positions, wider) - added_room(wording, rules, wider),
           )
         }
       }
@@ -102,11 +102,11 @@ proof fn even_row_is_even_line(
       compare_sums(
         means[cut],
         gaps[cut].mean_at_zero,
-        -room_for_spaces(wording, rules, cut, cut + 1),
+        -added_room(wording, rules, cut),
         step_at(other, cut),
         means[wider],
         gaps[wider].mean_at_zero,
-        -room_for_spaces(wording, rules, wider, wider + 1),
+        -added_room(wording, rules, wider),
         step_at(offsets, wider),
       )
     }
@@ -171,9 +171,9 @@ proof fn even_gaps_reach(
     every wider in 0..gaps.size {
       if is_at_most(
         gaps[cut].mean_at_zero,
-        step_at(other, cut) - room_for_spaces(wording, rules, cut, cut + 1),
+        step_at(other, cut) - added_room(wording, rules, cut),
         gaps[wider].mean_at_zero,
-        step_at(positions, wider) - room_for_spaces(wording, rules, wider, wider + 1),
+        step_at(positions, wider) - added_room(wording, rules, wider),
       ) {
         whole_mean(wording, rules, gaps, wider, step_at(positions, wider)) >= gap
       }
@@ -181,9 +181,9 @@ proof fn even_gaps_reach(
   } by {
     floors_keep_order(
       gaps[cut].mean_at_zero,
-      step_at(other, cut) - room_for_spaces(wording, rules, cut, cut + 1),
+      step_at(other, cut) - added_room(wording, rules, cut),
       gaps[wider].mean_at_zero,
-      step_at(positions, wider) - room_for_spaces(wording, rules, wider, wider + 1),
+      step_at(positions, wider) - added_room(wording, rules, wider),
     )
   }
 }
