@@ -4,6 +4,7 @@ import io
 import system
 import ./drawing
 import ./font { BadFont, Font }
+import ./kerning { BadKern }
 import ./layout { Align, Rules, TooWide }
 import ./letter { Length, PositiveLength }
 import ./report
@@ -31,10 +32,15 @@ data Options {
   gap: Length?,  // the mean gap between letters (default: as wide as the longest line allows)
   align: Align = :center,  // where to put a line that's shorter than the board
   leading: PositiveLength?,  // the distance between baselines (default: 4/3 of the tallest letter)
+  kern: List<cli.AnyText>,  // add N to the gap between two letters, as in AV=-12
 }
 
 Options is cli.Cli {
-  font as "FONT", wording as "WORDING", out as "-o --out", align as "--align"
+  font as "FONT",
+  wording as "WORDING",
+  out as "-o --out",
+  align as "--align",
+  kern as "--kern PAIR=N"
 }
 
 data OverwritesFont {}
@@ -122,10 +128,11 @@ fn run(options: Options) {
     any sign.set(_, _, _) returned fitted { identical(fitted, listed) }
   }
 
+  kerns = kerning.parse(options.kern.map(value => value.text()))
   typeface = font.parse(io.read(options.font.path()))
   if io.is_same_file(options.font.path(), options.out.path()) { fail OverwritesFont {} }
 
-  spelled = wording.spell_lines(typeface, options.wording)
+  spelled = wording.spell_lines(typeface, options.wording, kerns)
   wording.check_strokes(spelled)
   fitted = sign.set(spelled, rules_for(options, typeface), plan_for(options, typeface))
   page = drawing.svg(fitted, typeface.mm_per_unit)
@@ -146,6 +153,7 @@ fn main() -> u8 {
       TooHigh(e) =>
         complain(1, "the wording needs a height of {e.needed}, but the board's is {e.board_height}")
       BadWording(e) => complain(2, e.message())
+      BadKern(e) => complain(2, "--kern {e.message()}")
       BadFont(e) => complain(2, "{options.font.text()}: {e.message}")
       OverwritesFont(_) => complain(2, "--out would overwrite the font")
       io.Error(e) => complain(3, "{e}")

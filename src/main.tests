@@ -471,6 +471,151 @@ test "a sign that can't fit is refused with the width it needs, or else the heig
   check_sample(arguments, refusal(1, "the wording needs a {problem}"))
 }
 
+test "kerns close up an apostrophe, and the line is still centered" with scenarios {
+  stdout = """
+    Width 700, margin 30, minimum 5, depth 19. One unit is 1 mm.
+
+    Letter  Left  Right  Space  Height  Mean gap     Area  Exact area
+    M        114    202
+    A        224    308      0     100     35.69  3569.12  60675/17
+    R        330    398      0     100     35.69  3569.12  60675/17
+    Y        408    486      0     100     35.83  3582.89  1202270908/335559
+    '        496    512    -15      32     20.02   640.69  373520/583
+    S        524    586    -18      32     17.50   560.00  560
+
+    """
+  check_sample(
+    "\"MARY'S\" --width 700 --margin 30 --minimum 5 --gap 35 --kern \"Y'=-15\" --kern \"'S=-18\"",
+    CommandResult { stdout },
+  )
+}
+
+test "a kern widens its own pair alone, and pairs that aren't used are ignored" with scenarios {
+  stdout = """
+    Width 400, margin 30, minimum 5, depth 19. One unit is 1 mm.
+
+    Letter  Left  Right  Space  Height  Mean gap     Area  Exact area
+    H         30     98
+    I        148    164      0     100     50.00  5000.00  5000
+    L        224    280     10     100     60.00  6000.00  6000
+    L        314    370      0     100     49.96  4996.00  4996
+
+    """
+  check_sample(
+    "HILL --width 400 --margin 30 --minimum 5 --kern IL=10 --kern LI=40 --kern '9?=3'",
+    CommandResult { stdout },
+  )
+}
+
+test "a kern applies on every line, beside word spaces" with scenarios {
+  stdout = """
+    Width 700, height 312, margin 30, minimum 5, depth 19. One unit is 1 mm.
+
+    Line 1, baseline 130.
+    Letter  Left  Right  Space  Height  Mean gap     Area  Exact area
+    T         30    102
+    O        110    180     -6     100     29.24  2924.00  2924
+    T        232    304     38     100     73.24  7324.00  7324
+    O        312    382     -6     100     29.24  2924.00  2924
+
+    Line 2, baseline 282.
+    Letter  Left  Right  Space  Height  Mean gap     Area  Exact area
+    O         30    100
+    T        123    195      9     100     44.24  4424.00  4424
+    T        215    287      0     100     35.96  3596.00  3596
+    O        295    365     -6     100     29.24  2924.00  2924
+
+    """
+  check_sample(
+    "'TO TO\nOTTO' --width 700 --margin 30 --minimum 5 --gap 35 --align left --kern TO=-6 --kern OT=9",
+    CommandResult { stdout },
+  )
+}
+
+test "kerns are left out of the gap that the lines share" with scenarios {
+  stdout = """
+    Width 420, height 312, margin 30, minimum 5, depth 19. One unit is 1 mm.
+
+    Line 1, baseline 130.
+    Letter  Left  Right  Space  Height  Mean gap     Area  Exact area
+    M         30    118
+    I        182    198     12     100     64.00  6400.00  6400
+    L        250    306      0     100     52.00  5200.00  5200
+    L        334    390     -8     100     43.96  4396.00  4396
+
+    Line 2, baseline 282.
+    Letter  Left  Right  Space  Height  Mean gap     Area  Exact area
+    H         47    115
+    I        166    182      0     100     51.00  5100.00  5100
+    L        233    289      0     100     51.00  5100.00  5100
+    L        317    373     -8     100     43.96  4396.00  4396
+
+    """
+  check_sample(
+    "'MILL\nHILL' --width 420 --margin 30 --minimum 5 --kern MI=12 --kern LL=-8",
+    CommandResult { stdout },
+  )
+}
+
+test "a kern counts toward the width that's needed" with scenarios {
+  stdout = """
+    Width 291, margin 30, minimum 5, depth 19. One unit is 1 mm.
+
+    Letter  Left  Right  Space  Height  Mean gap     Area  Exact area
+    H         30     98
+    I        123    139     20     100     25.00  2500.00  2500
+    L        144    200      0     100      5.00   500.00  500
+    L        205    261      0     100     20.96  2096.00  2096
+
+    """
+  check_sample("HILL --width 291 --margin 30 --minimum 5 --kern HI=20", CommandResult { stdout })
+  check_sample(
+    "HILL --width 280 --margin 30 --minimum 5 --kern HI=20",
+    refusal(1, "the wording needs a width of 291, but the board's is 280"),
+  )
+}
+
+test "a kern that goes too far is shown as it was given, beside the true gap" with scenarios {
+  stdout = """
+    Width 200, margin 0, minimum 5, depth 19. One unit is 1 mm.
+
+    Letter  Left  Right  Space  Height  Mean gap     Area  Exact area
+    H          2     70
+    I         75     91    -60     100      5.00   500.00  500
+    H        130    198      0     100     39.00  3900.00  3900
+
+    """
+  check_sample("HIH --width 200 --minimum 5 --gap 39 --kern HI=-60", CommandResult { stdout })
+}
+
+test "a bad kern is refused before the font is read, and leaves the layout alone" with scenarios {
+  range = "the amount has to be a whole number from -100,000,000 to 100,000,000"
+  (options, message) = each(
+    ("--kern HI=4 --kern HI=4", `"HI=4": that pair was given twice`),
+    ("--kern HIL=4", `"HIL=4": expected two letters, then =, then a number`),
+    ("--kern ''", `"": expected two letters, then =, then a number`),
+    ("--kern 'H =4'", `"H =4": a pair can't have a space in it`),
+    ("--kern HI=-100000001", "\"HI=-100000001\": {range}"),
+  )
+  with_tool(() => {
+    write_file("sign.svg", "earlier")
+    expect sign("{each("font.json", "none.json")} II --width 700 {options}")
+      == refusal(2, "--kern {message}")
+    expect read_file("sign.svg") == "earlier"
+  })
+}
+
+test "a kern's pair may look like an option" with scenarios {
+  pair = each("-o", "-h", "--", "-=", "==", "=-")
+  bar = "[[[0,0],[2,0],[2,9],[0,9]]]"
+  with_tool(() => {
+    write_file("bars.json", `{"letters": {"-": B, "=": B, "o": B, "h": B}}`.replace("B", bar))
+    kern = "--kern{each(" ", "=")}{pair}=-3"
+    printed = run_command("--width 99 --gap 8 {kern} -o sign.svg -- bars.json {pair}").stdout
+    expect printed.lines()[4].words().list()[3..6] == ["-3", "9", "5.00"]
+  })
+}
+
 data Unit { millimeters: Text, millionths: Int }
 
 const units: List<Unit> = [
