@@ -1,13 +1,21 @@
-// Random jobs for the other tests, each with a small font, some wording and the rules.
+// Random jobs for the other tests, each with a small font, some wording, the rules and kerns.
 import random
 import ./font { Font }
+import ./kerning
 import ./layout { Rules }
 import ./letter { Letter, Point, is_flat, max_length }
 import ./shapes { font_of }
 import ./stroke_model { strokes_overlap }
+import ./wording { Wording }
 
-// The drawings are as the sign maker gives them, before they're moved to x = 0.
-pub data Job { drawings: Map<Char, List<List<Point>>>, text: Text, rules: Rules }
+// The drawings are as the sign maker gives them, before they're moved to x = 0. A kern's key is its
+// two letters.
+pub data Job {
+  drawings: Map<Char, List<List<Point>>>,
+  text: Text,
+  rules: Rules,
+  kerns: Map<Text, Int> = Map(),
+}
 
 // No coordinate is farther from 0 than `reach`. The command refuses strokes that overlap, though
 // the modules that space letters can take them.
@@ -26,7 +34,21 @@ pub fn random_job(edit rng: random.Rng, reach: Int, may_overlap: Bool = true) ->
     word_space: rng.between(0, reach / 2),
   }
 
-  Job { drawings, text, rules }
+  Job { drawings, text, rules, kerns: random_kerns(edit rng, names, reach) }
+}
+
+// Half of the jobs have none. Some kerns name a letter that the font lacks.
+fn random_kerns(edit rng: random.Rng, names: [Char], reach: Int) -> Map<Text, Int> {
+  var kerns = Map<Text, Int>()
+  if rng.chance(0.5) { return kerns }
+
+  for first in names + ['-'] {
+    for second in names {
+      if rng.chance(0.5) { kerns["{first}{second}"] = rng.between(-reach, reach) }
+    }
+  }
+
+  kerns
 }
 
 fn random_line(edit rng: random.Rng, names: [Char]) -> Text {
@@ -72,6 +94,10 @@ fn random_drawing(edit rng: random.Rng, reach: Int, may_overlap: Bool) -> List<L
 }
 
 pub fn Job.font(self) -> Font { font_of(@drawings.map((name, drawn) => Letter(name, drawn))) }
+
+pub fn Job.spell(self) -> Wording {
+  wording.spell(@font(), @text, kerning.parse(@kerns.map((pair, amount) => "{pair}={amount}")))
+}
 
 // Draws on a tiny grid, so that polygons often touch, nest or cover just the same area. Half of the
 // letters are then stretched and slanted to near the largest size, where one corner may be nudged.

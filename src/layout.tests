@@ -100,7 +100,7 @@ test "the width that's asked for is the one found by sliding each letter in by h
   var rng = random.new(seed)
   for _ in 0..5 {
     job = random_job(edit rng, reach: 12)
-    (spelled, line) = (spell(job.font(), job.text), model.line(job))
+    (spelled, line) = (job.spell(), model.line(job))
     least = line.least_width()
     expect fit(spelled, job.rules, least - 1) fails TooWide { needed } and needed == least
     expect line.is_clear(fit(spelled, job.rules, least).positions)
@@ -110,7 +110,7 @@ test "the width that's asked for is the one found by sliding each letter in by h
 test "drawn letters stand where handing out one unit at a time puts them" (seed: u64) {
   var rng = random.new(seed)
   job = random_job(edit rng, reach: 12)
-  (spelled, line) = (spell(job.font(), job.text), model.line(job))
+  (spelled, line) = (job.spell(), model.line(job))
   for spare in [0, rng.between(1, 9), rng.between(10, 99)] {
     board_width = line.least_width() + spare
     expect fit(spelled, job.rules, board_width).positions

@@ -637,7 +637,8 @@ fn Job.run(self, unit: Unit, board_width: Int, options: Str = "") -> CommandResu
   )
   Rules { margin, minimum, depth, word_space } = @rules
   lengths = "--margin {margin} --minimum {minimum} --depth {depth} --space {word_space}"
-  sign("job.json '{@text}' --width {board_width} {lengths} {options}")
+  kerns = @kerns.map((pair, amount) => "--kern '{pair}={amount}'").join(" ")
+  sign("job.json '{@text}' --width {board_width} {lengths} {kerns} {options}")
 }
 
 fn number(text: Str) -> Int { text.to_int() else panic("expected a whole number") }
@@ -653,7 +654,7 @@ fn check_table(printed: Str, job: Job, unit: Unit, board_width: Int) -> List<Int
 }
 
 fn check_rows(printed: [Str], job: Job) -> List<Int> {
-  depth = job.rules.depth
+  (depth, kerns) = (job.rules.depth, model.kerns_before(job))
   (letters, spaces) = model.letters_and_spaces(job)
   rows = printed.map(row => row.words().map(cell => "{cell}"))
   expect rows.size == letters.size
@@ -665,7 +666,7 @@ fn check_rows(printed: [Str], job: Job) -> List<Int> {
       (before, step) = (letters[at - 1], lefts[at] - lefts[at - 1])
       area = model.area(before, letter, step, depth) else whole(0)
       mean = model.mean_gap(before, letter, step, depth)
-      cells.append(["{spaces[at]}", "{model.shared_height(before, letter)}"])
+      cells.append(["{spaces[at] + kerns[at]}", "{model.shared_height(before, letter)}"])
       cells.append([mean.to_hundredths(), area.to_hundredths(), "{area}"])
     }
 
@@ -793,6 +794,7 @@ test "the table and the layout are exact when every length is at its limit" with
     drawings: Map.of_pairs([('A', [a]), ('V', [v])]),
     text: "AV AAVV",
     rules: Rules { margin: n, minimum: n, depth: n, word_space: n },
+    kerns: each(Map<Text, Int>(), Map.of_pairs([("AV", -n), ("AA", n), ("VV", n)])),
   }
 
   (unit, spare) = (units[each(0..units.size)], each(0, 1, widest_board))

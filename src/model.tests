@@ -5,9 +5,15 @@ import ./jobs { Job }
 import ./letter { Edge, Letter }
 import ./shapes { are_too_close }
 
-// A job's letters in order, with the room for word spaces before each. `closest[j][i]` is the least
-// step from letter i to a later letter j, before any word space is added.
-pub data Line { letters: List<Letter>, spaces: List<Int>, closest: List<List<Int>>, margin: Int }
+// A job's letters in order, with the room for word spaces and the kern before each. `closest[j][i]`
+// is the least step from letter i to a later letter j, before either of those is added.
+pub data Line {
+  letters: List<Letter>,
+  spaces: List<Int>,
+  kerns: List<Int>,
+  closest: List<List<Int>>,
+  margin: Int,
+}
 
 pub fn letters_and_spaces(job: Job) -> (List<Letter>, List<Int>) {
   var letters = List<Letter>(), spaces = List<Int>(), space = 0
@@ -24,13 +30,24 @@ pub fn letters_and_spaces(job: Job) -> (List<Letter>, List<Int>) {
   (letters, spaces)
 }
 
+// Returns the kern before each letter, by whatever was typed just ahead of it.
+pub fn kerns_before(job: Job) -> List<Int> {
+  var kerns = List<Int>(), previous = ' '
+  for name in job.text.chars {
+    if name != ' ' { kerns.push(job.kerns.get("{previous}{name}") else 0) }
+    previous = name
+  }
+
+  kerns
+}
+
 pub fn line(job: Job) -> Line {
   (letters, spaces) = letters_and_spaces(job)
   closest = List.filled_by(letters.size, j => {
     List.filled_by(j, i => slide(letters[i], letters[j], job.rules.minimum))
   })
 
-  Line { letters, spaces, closest, margin: job.rules.margin }
+  Line { letters, spaces, kerns: kerns_before(job), closest, margin: job.rules.margin }
 }
 
 // Slides the second letter left a unit at a time, until the next unit would break a rule.
@@ -44,11 +61,13 @@ fn slide(first: Letter, second: Letter, minimum: Int) -> Int {
   }
 }
 
-// Returns true if these first letters of the line keep their distance, order and word spaces.
+// Returns true if these first letters of the line keep their distance, order and word spaces, both
+// as they stand and with the kerns taken out.
 pub fn Line.is_clear(self, positions: [Int]) -> Bool {
   every j in 0..positions.size {
     every i in 0..j {
-      positions[j] - positions[i] - @spaces[i + 1..j + 1].sum() >= @closest[j][i]
+      spare = positions[j] - positions[i] - @spaces[i + 1..j + 1].sum() - @closest[j][i]
+      spare >= 0 and spare - @kerns[i + 1..j + 1].sum() >= 0
     }
   }
 }
@@ -74,7 +93,10 @@ pub fn Line.least_width(self) -> Int { @width_with(List.filled(@letters.size - 1
 pub fn Line.even_positions(self, board_width: Int, depth: Int) -> List<Int> {
   if @letters.size == 1 { return [(board_width - @letters[0].width) / 2] }
 
-  var steps = List.filled_by(@letters.size - 1, gap => @closest[gap + 1][gap] + @spaces[gap + 1])
+  var steps = List.filled_by(@letters.size - 1, gap => {
+    @closest[gap + 1][gap] + @spaces[gap + 1] + max(@kerns[gap + 1], 0)
+  })
+
   var widths = List.filled_by(steps.size, gap => @width_to_even(gap, steps[gap], depth))
   var growing = List.filled_by(steps.size, gap => gap)
   while not growing.is_empty() {
@@ -94,7 +116,7 @@ pub fn Line.even_positions(self, board_width: Int, depth: Int) -> List<Int> {
   @set(steps)
 }
 
-// Returns what each gap's mean width would be at a step of zero, less any word space.
+// Returns what each gap's mean width would be at a step of zero, less any word space or kern.
 pub fn Line.means_at_zero(self, depth: Int) -> List<Fraction> {
   List.filled_by(@letters.size - 1, gap => @width_to_even(gap, 0, depth))
 }
@@ -105,7 +127,8 @@ pub fn Line.length_at(self, means_at_zero: [Fraction], least_mean: Int) -> Int {
 }
 
 fn Line.width_to_even(self, gap: Int, step: Int, depth: Int) -> Fraction {
-  mean_gap(@letters[gap], @letters[gap + 1], step, depth).sub(whole(@spaces[gap + 1]))
+  added = @spaces[gap + 1] + @kerns[gap + 1]
+  mean_gap(@letters[gap], @letters[gap + 1], step, depth).sub(whole(added))
 }
 
 pub fn mean_gap(a: Letter, b: Letter, step: Int, depth: Int) -> Fraction {

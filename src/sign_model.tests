@@ -22,8 +22,9 @@ pub fn lefts(job: Job, plan: Plan) -> List<List<Int>> {
   (lines, room) = (split_lines(job).map(line => model.line(line)), plan.width - 2 * margin)
   means = lines.map(line => line.means_at_zero(depth))
 
-  // No gap on the board could be twice as wide as it is.
-  var gap = plan.gap else (2 * plan.width)
+  // No gap on the board could be twice as wide as it is, until a kern is taken off it.
+  largest_kern = job.kerns.values().map(amount => amount.abs()).max() else 0
+  var gap = plan.gap else (2 * plan.width + largest_kern)
   while any i in 0..lines.size { lines[i].length_at(means[i], gap) > room } { gap -= 1 }
 
   List.filled_by(lines.size, i => {
