@@ -28,6 +28,16 @@ fit_tightly "$font" "$long" --minimum 5
 "$PROGRAM" "$font" "$long" --width 100000000 -o sign.svg > table
 expect_letters 2000
 
+echo "2,000 letters, with 676 kerns of up to the largest size"
+kerns=$(awk 'BEGIN {
+  split("100000000 -100000000 7 -9 40", amounts)
+  for (i = 0; i < 676; i++) printf "--kern %c%c=%d ", 65 + i / 26, 65 + i % 26, amounts[1 + i % 5]
+}')
+fit_tightly "$font" "$long" --minimum 5 $kerns
+"$PROGRAM" "$font" "$long" --width 50000000000000 $kerns -o sign.svg > table
+expect_letters 2000
+test "$(awk '$1 == "I" && $4 == -9' table | wc -l)" -eq 200
+
 echo "letters of 1,000 corners"
 awk 'BEGIN {
   printf "{\"letters\": {"
