@@ -17,7 +17,29 @@ pub table Problem | message: Str {
 
 pub fn BadKern.message(self) -> Text { "{json.quote(@value)}: {@problem.message}" }
 
+// Says that the value is the pair's two letters, then an equals sign, then the amount.
+spec fn gives(value: Str, pair: Pair, amount: Int) -> Bool {
+  size = pair.first.utf8_size() + pair.second.utf8_size() + 1
+  value.char_list() is [first, second, '=', ..]
+    and pair == Pair { first, second }
+    and value.slice(size, value.size) is some(number)
+    and number.to_int() == amount
+}
+
 pub fn parse(values: [Text]) -> Kerns {
+  // There's a kern for each value, and no other.
+  claim if succeeds {
+    every value in values {
+      any pair, amount in result { gives(value, pair, amount) }
+    }
+  }
+
+  claim if succeeds {
+    result.size == values.size and every pair, amount in result {
+      any value in values { gives(value, pair, amount) }
+    }
+  }
+
   var kerns = Kerns()
   for value in values {
     (pair, amount) = parse_kern(value)

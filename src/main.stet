@@ -88,7 +88,7 @@ fn run(options: Options) {
 
   // Only the wording's letters are checked, once none is missing, and before the board's size is.
   claim before wording.check_strokes(checked) {
-    any wording.spell_lines(_, _) returned looked_up { identical(looked_up, checked) }
+    any wording.spell_lines(_, _, _) returned looked_up { identical(looked_up, checked) }
   }
 
   claim before sign.set(spelled, _, _) {
@@ -101,12 +101,18 @@ fn run(options: Options) {
   claim if succeeds { io.save_or_print returned _ and io.write_stdout returned _ }
 
   // What's fitted is the wording that was asked for, by the lengths that were asked for.
-  claim before wording.spell_lines(typeface, text) {
+  claim before wording.spell_lines(typeface, text, _) {
     text == options.wording and any font.parse(_) returned parsed { identical(parsed, typeface) }
   }
 
+  claim before wording.spell_lines(_, _, kerns) {
+    any kerning.parse(values) returned parsed {
+      identical(parsed, kerns) and values == options.kern.map(value => value.text())
+    }
+  }
+
   claim before sign.set(spelled, rules, plan) {
-    any wording.spell_lines(_, _) returned looked_up { identical(looked_up, spelled) }
+    any wording.spell_lines(_, _, _) returned looked_up { identical(looked_up, spelled) }
       and plan.width == options.width
       and plan.height == options.height
       and plan.gap == options.gap

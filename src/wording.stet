@@ -50,6 +50,18 @@ spec fn all_are_used(shapes: [Letter], slots: [Slot]) -> Bool {
   }
 }
 
+// Says that each gap has the kern for its own two letters, unless there's a space between them.
+spec fn is_kerned(shapes: [Letter], slots: [Slot], kerns: Kerns) -> Bool {
+  every i in 1..slots.size {
+    (before, after) = (slots[i - 1], slots[i])
+    before.shape < shapes.size and after.shape < shapes.size and {
+      pair = Pair { first: shapes[before.shape].name, second: shapes[after.shape].name }
+      after.kerning - before.kerning
+        == if before.spaces == after.spaces { kerns.get(pair) else 0 } else { 0 }
+    }
+  }
+}
+
 spec fn can_spell(font: Font, names: [Char]) -> Bool {
   names.any(name => name != ' ') and names.all(name => name == ' ' or font.letters.has(name))
 }
@@ -59,6 +71,7 @@ pub fn spell(font: Font, text: Str, kerns: Kerns = Map()) -> Wording {
   spec typed = text.trim_chars(" ").char_list()
   claim if succeeds { spells(result.shapes, result.slots, font, typed) }
   claim if succeeds { all_are_used(result.shapes, result.slots) }
+  claim if succeeds { is_kerned(result.shapes, result.slots, kerns) }
   claim succeeds == can_spell(font, typed)
 
   names = text.trim_chars(" ").char_list()
@@ -75,6 +88,12 @@ pub fn spell(font: Font, text: Str, kerns: Kerns = Map()) -> Wording {
     invariant all_are_used(shapes, slots)
     invariant if missing.is_empty() {
       slots.size + spaces == at and spells(shapes, slots, font, names[..at])
+    }
+
+    invariant if missing.is_empty() { is_kerned(shapes, slots, kerns) }
+    invariant if slots.last() is some(last) {
+      last.kerning == kerning
+        and if missing.is_empty() { (last.spaces == spaces) == (names[at - 1] != ' ') }
     }
 
     if name == ' ' {
@@ -104,6 +123,7 @@ pub fn spell_lines(font: Font, text: Str, kerns: Kerns = Map()) -> List<Wording>
     0 < result.size == wanted.size and every i, line in result {
       spells(line.shapes, line.slots, font, wanted[i].trim_chars(" ").char_list())
         and all_are_used(line.shapes, line.slots)
+        and is_kerned(line.shapes, line.slots, kerns)
     }
   }
 
