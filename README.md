@@ -35,6 +35,7 @@ All lengths are whole numbers of the font's units.
 | `--gap` | The mean gap that you want, from 0 up. It's tightened if a line wouldn't fit | as wide as the board allows |
 | `--align` | Where a shorter line or a single letter goes: `left`, `center` or `right` | `center` |
 | `--leading` | The distance that you want between baselines, from 1 up | 4/3 of the font's tallest letter |
+| `--kern` | `PAIR=N` gives that pair's gap N more units. It can be given several times | none |
 
 It exits with 1 if the wording can't fit, 2 for a bad option, font or wording, and 3 if a file
 can't be read or written.
@@ -72,10 +73,10 @@ line's ends are ignored.
     E        372    430      0     100     26.88  2688.00  2688
 
 **Across.** The sign's gap is the largest whole number, up to `--gap`, that every line can give all
-of its mean gaps, less any word space, and still fit between the margins. So a long line tightens
-the others, even to below zero. Above, it's 26. Each line is as short as that gap allows, and is
-spaced evenly within that length. But unless the sign's gap is `--gap`, a line that couldn't take
-one more runs from margin to margin. Centering rounds to the left.
+of its mean gaps, less any word space or kern, and still fit between the margins. So a long line
+tightens the others, even to below zero. Above, it's 26. Each line is as short as that gap allows,
+and is spaced evenly within that length. But unless the sign's gap is `--gap`, a line that couldn't
+take one more runs from margin to margin. Centering rounds to the left.
 
 **Down.** There's one leading throughout. Each line's lowest point is at least the minimum above the
 next line's highest, so a leading that's too small for that is raised. If the lettering and its
@@ -90,15 +91,42 @@ size.
 
     signspace: the wording needs a height of 261, but the board's is 260
 
+## Kerning a pair by hand
+
+    $ tmp/signspace fonts/block.json "MARY'S" --width 700 --margin 30 --minimum 5 --gap 35 \
+        --kern "Y'=-15" --kern "'S=-18" -o tmp/marys.svg
+    Width 700, margin 30, minimum 5, depth 19. One unit is 1 mm.
+
+    Letter  Left  Right  Space  Height  Mean gap     Area  Exact area
+    M        114    202
+    A        224    308      0     100     35.69  3569.12  60675/17
+    R        330    398      0     100     35.69  3569.12  60675/17
+    Y        408    486      0     100     35.83  3582.89  1202270908/335559
+    '        496    512    -15      32     20.02   640.69  373520/583
+    S        524    586    -18      32     17.50   560.00  560
+
+The value's first two characters are the pair, and either may be `=` or `-`. Then comes `=`, and a
+whole number from -100,000,000 to 100,000,000. Wherever those two letters stand side by side on a
+line, in that order and with no space between them, their gap gets that many more units. Like a word
+space, a kern comes on top of an even gap, and counts toward the line's length.
+
+**A negative kern stops at the minimum,** and never changes the letters' order. The table still
+shows the kern that you gave, beside the true mean gap. The width that a refusal names already has
+every letter as close as it may go, so positive kerns add to it, but negative ones never bring it
+below that of the unkerned wording.
+
+A pair that the wording doesn't use is ignored, even if the font lacks its letters. A value of any
+other form, a number out of range, a pair with a space and a pair that's given twice are bad options.
+
 ## The table
 
 **Left** and **Right** are a letter's edges, measured from the board's left edge. The other columns
 describe the gap before it. **Height** is how much height the two letters share, and **Area** is the
 area between them over that height, as far as the depth. **Mean gap** is the area divided by the
-height. That's what is evened out, after taking off any word **Space**. Mean gaps come within one
-unit of each other, unless the minimum or the letters' order holds one open. **Exact area** is the
-area before rounding. An area can be below zero, where a tight board pushes a letter past the depth
-into an open one.
+height. That's what is evened out, after taking off the **Space**, which is any word space or kern.
+Less that, mean gaps come within one unit of each other, unless the minimum or the letters' order
+holds one open. **Exact area** is the area before rounding. An area can be below zero, where a tight
+board or a kern pushes a letter past the depth into an open one.
 
 With several lines or with `--height`, the heading gives the page's height, and each line's table
 has a title with its **baseline**, measured down from the page's top.
@@ -155,26 +183,30 @@ for every run that gives a layout or a refusal.
 - Each line has the font's letter for each one that was typed on it, in order, and all of its inner
   spaces. It's fitted by the width, height, margin, minimum, word space, gap and alignment that were
   given. Cutting the wording into lines is only tested.
+- Each gap has the kern that was given for its own two letters, in that order, on every line. A gap
+  with a space in it, or whose pair wasn't named, has none. Which `--kern` values are refused is
+  only tested.
 - No point on or inside a letter is closer than the minimum to any point on or inside another,
-  whether or not they're neighbors. Each letter could slide into its line from the right and keep
-  that distance, so none is in another's hole or hooked into it. Every letter is wholly the minimum
-  above all those on later lines.
+  whether or not they're neighbors, and whatever the kerns. Each letter could slide into its line
+  from the right and keep that distance, so none is in another's hole or hooked into it. Every
+  letter is wholly the minimum above all those on later lines.
 - Every letter is inside all four margins, and starts and ends to the right of those before it on
   its line. Each line is aligned as was asked.
-- The lines match, by their measured mean gaps less any word space. None of those is below the
-  sign's gap, which is the largest up to `--gap` that every line can take. A line is as short as
+- The lines match, by their measured mean gaps less any word space or kern. None of those is below
+  the sign's gap, which is the largest up to `--gap` that every line can take. A line is as short as
   that allows, except that it runs from margin to margin if it couldn't take one more and the gap
   isn't `--gap`.
 - No word space is squeezed: with the spaces taken out, the letters would still keep their distance
-  and their order.
+  and their order. Any two would also keep them without the room that the kerns between them add in
+  total.
 - The width that a refusal names is exact. That board and any wider one are wide enough, and on a
-  narrower one no whole-number positions keep the rules above about distance, order, margins and
-  word spaces.
+  narrower one no whole-number positions keep the rules above about distance, order, margins,
+  word spaces and kerns.
 - The height that a refusal names is exact too. That board and any higher one are accepted, and on a
   lower one no single leading keeps the lines apart and inside the margins. The width is refused
   first, and `--gap` and `--leading` play no part in either refusal.
-- The gaps are even, by their measured mean widths less any word space. Any other way to fit a
-  line's letters in its length that widens one gap cuts another down to that gap's width or less.
+- The gaps are even, by their measured mean widths less any word space or kern. Any other way to fit
+  a line's letters in its length that widens one gap cuts another down to that gap's width or less.
   Measuring the widths is only tested.
 - Adding, subtracting, multiplying, dividing and comparing fractions rounds nothing.
 - No letter in which an overlap is found is drawn, and only the wording's own letters can get it
@@ -188,13 +220,13 @@ for every run that gives a layout or a refusal.
 **Only tested**
 
 Most of these are compared exactly with a slow model, in src/model.tests and src/sign_model.tests,
-on random jobs that run through the whole command.
+on random jobs that run through the whole command. Half of the jobs have kerns.
 - Areas, heights and mean gaps are those of the right region, between the right two letters, and go
   no further into an open letter than the depth that was given. They're compared on small letters,
   and with lengths up to their limits.
-- The table and a refusal print the numbers that were worked out, and the SVG shows every corner
-  where the table says, at full size. All are read back from the command's output, at small sizes
-  and at the limits.
+- The table and a refusal print the numbers that were worked out. The table's mean gaps and areas
+  include any kern, and the SVG shows every corner where the table says, at full size. All are read
+  back from the command's output, at small sizes and at the limits.
 - An overlap is found in just the letters that have one, and the refusal names each once, in order.
   That's compared with a model of its own, in src/stroke_model.tests, on letters whose polygons
   cross, touch and nest, at small sizes and near the limits.
