@@ -116,7 +116,8 @@ every letter as close as it may go, so positive kerns add to it, but negative on
 below that of the unkerned wording.
 
 A pair that the wording doesn't use is ignored, even if the font lacks its letters. A value of any
-other form, a number out of range, a pair with a space and a pair that's given twice are bad options.
+other form, a number out of range, a pair with a space and a pair that's given twice are bad
+options.
 
 ## The table
 
