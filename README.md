@@ -175,48 +175,47 @@ Letters that the wording doesn't use aren't checked.
 
 ## What's proved, and what's tested
 
-The proofs run from the font's polygons and the typed wording to each letter's position. They hold
-for every run that gives a layout or a refusal.
+The proofs run from the font's polygons and the wording's lines to each letter's position. They hold
+for every run that gives a layout or a refusal. Three jobs that these rules rely on are only tested:
+reading the input, measuring each gap's area and mean, and writing the results into the SVG, the
+tables and the refusals.
 
 **Proved**
-- A letter keeps the shape it was drawn in. The edges that are measured are the sides of the
-  polygons that are drawn, and its width runs from its leftmost corner to its rightmost.
+- A letter keeps the shape it was drawn in. The outline that's spaced is that shape, and its width
+  runs from its leftmost corner to its rightmost.
 - Each line has the font's letter for each one that was typed on it, in order, and all of its inner
   spaces. It's fitted by the width, height, margin, minimum, word space, gap and alignment that were
-  given. Cutting the wording into lines is only tested.
-- Each gap has the kern that was given for its own two letters, in that order, on every line. A gap
-  with a space in it, or whose pair wasn't named, has none. Which `--kern` values are refused is
-  only tested.
+  given.
+- Each gap is spaced with the kern that was given for its own two letters, in that order, on every
+  line. A gap with a space in it, or whose pair wasn't named, has none. A negative kern may close
+  its gap by less than was asked, or not at all, since the next two rules come first.
 - No point on or inside a letter is closer than the minimum to any point on or inside another,
   whether or not they're neighbors, and whatever the kerns. Each letter could slide into its line
   from the right and keep that distance, so none is in another's hole or hooked into it. Every
   letter is wholly the minimum above all those on later lines.
 - Every letter is inside all four margins, and starts and ends to the right of those before it on
   its line. Each line is aligned as was asked.
-- The lines match, by their measured mean gaps less any word space or kern. None of those is below
-  the sign's gap, which is the largest up to `--gap` that every line can take. A line is as short as
-  that allows, except that it runs from margin to margin if it couldn't take one more and the gap
-  isn't `--gap`.
-- No word space is squeezed: with the spaces taken out, the letters would still keep their distance
-  and their order. Any two would also keep them without the room that the kerns between them add in
-  total.
-- The width that a refusal names is exact. That board and any wider one are wide enough, and on a
-  narrower one no whole-number positions keep the rules above about distance, order, margins,
-  word spaces and kerns.
-- The height that a refusal names is exact too. That board and any higher one are accepted, and on a
-  lower one no single leading keeps the lines apart and inside the margins. The width is refused
-  first, and `--gap` and `--leading` play no part in either refusal.
-- The gaps are even, by their measured mean widths less any word space or kern. Any other way to fit
-  a line's letters in its length that widens one gap cuts another down to that gap's width or less.
-  Measuring the widths is only tested.
-- Adding, subtracting, multiplying, dividing and comparing fractions rounds nothing.
-- No letter in which an overlap is found is drawn, and only the wording's own letters can get it
-  refused for one. They're checked once none is missing, and before the board's size is. Finding
-  the overlaps is only tested.
-- The layout is saved only after the wording has been found to fit and `--out` has been found not to
-  be the font. No other file is changed.
-- A run that succeeds has saved a layout and printed the tables, and both are made from the same
-  positions.
+- Word spaces and positive kerns are never squeezed: they come on top of the room that the minimum
+  and the letters' order need. Between letters that aren't neighbors, it's the total of the kerns
+  that counts, if that's above zero.
+- A line's gaps are even: within the line's length, no gap could be widened without cutting another
+  down to the width that the first had, or less. Here and in the next rule, a gap's width is its
+  mean gap less any word space or kern.
+- The lines match: no gap is narrower than the sign's gap, which is the largest, up to `--gap`, that
+  every line can take. Each line is as short as that allows. But unless the sign's gap is `--gap`, a
+  line that couldn't take one more unit in each gap runs from margin to margin.
+- A refusal for width names the least that works. That board and any wider one are wide enough. On a
+  narrower one, no whole-number positions keep the rules above about distance, order, margins, word
+  spaces and kerns.
+- A refusal for height names the least that works, too. That board and any higher one are accepted.
+  On a lower one, no single leading keeps the lines apart and inside the margins. The width is
+  refused first, and `--gap` and `--leading` play no part in either refusal.
+- The arithmetic that's used for areas rounds nothing.
+- No letter in which an overlap is found is drawn. Only the wording's own letters are checked, after
+  missing letters and before the board's size. Finding the overlaps is only tested.
+- The layout is saved only if the wording fits and `--out` isn't the font. No other file is changed.
+- The SVG and the tables are made from the same positions. A run that succeeds has written to
+  `--out` and printed something. That these are the whole SVG and the tables is only tested.
 
 **Only tested**
 
@@ -235,7 +234,9 @@ on random jobs that run through the whole command. Half of the jobs have kerns.
 - The leading is the one that was wanted, raised or lowered just enough, and the lettering is
   centered on the page.
 - A missing letter is named once, in order, across all the lines.
-- Reading the options and the font's JSON, and the default depth, word space and leading.
+- Reading the options and the font's JSON, refusing bad `--kern` values, and cutting the wording
+  into lines.
+- The default depth, word space and leading.
 - A failed save leaves the old layout or the new one.
 - Every run comes to an end.
 
