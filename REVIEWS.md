@@ -38,3 +38,41 @@ it says otherwise.
    159 s, which README.md warns of. It doesn't warn of fine outlines with a large minimum: 94
    different letters, with about 1,500 corners in an S, took 136 s at a minimum of two thirds of
    their height. A 35-letter line in that font, at a minimum of a tenth, took about 3 s.
+
+## 2027-01-09, second review, at 95704c9
+
+**No bug found.** The first review was mostly of kerns, so this one looked elsewhere.
+
+### What was tried
+- Overlaps: 120,000 random letters whose polygons cross, touch and nest, some at the largest
+  coordinates. A separate exact checker refused just the same 64,582.
+- About 7,700 random signs of up to four lines, in random fonts, with kerns and every option for
+  spacing and size. Each exact area, shared height, baseline, height refusal and SVG corner matched
+  a separate exact model. That model takes the depth to mean what the program does.
+- About 40 ways to write a font's numbers and JSON, 25 odd names for letters, such as `&`, `"` and a
+  combining accent, and odd option values. Each gave a well-formed SVG or a clear refusal.
+- Saving: the font as `--out` by a hard link and by /dev/stdin, a write that fails part way, a
+  dangling link, a named pipe and a name of 255 bytes. No font or earlier layout was damaged.
+- Time: 2,000 letters of tucked marks or of prose on tight boards, 50 lines in a fine italic, and a
+  letter of 400 round holes. None took over 5 s.
+
+### For the owner to decide
+These follow the rules as they're written, but could surprise you.
+
+1. **A letter can be all holes, and is accepted.** This L has its merged outline, and also the two
+   bars that it was merged from: `[[[0,0],[56,0],[56,16],[16,16],[16,100],[0,100]],
+   [[0,0],[16,0],[16,100],[0,100]], [[16,0],[56,0],[56,16],[16,16]]]`. Each bar counts as a hole.
+   `L --width 100` exits with 0 and a normal table, but the SVG fills nothing, like the doubled I
+   that you asked to have refused. Should a letter with no area left be refused too?
+2. **A hole that touches the outline is spaced as if it were closed.** Draw a C as a box with a hole
+   along its right side: `[[[0,0],[66,0],[66,100],[0,100]], [[16,16],[66,16],[66,84],[16,84]]]`. It
+   fills the same shape as a C of one polygon, but its mouth isn't measured. With the sample font's
+   I and hyphen, `ICI --width 160` puts it at 47 rather than 52, and `C-` needs a width of 101
+   rather than 67. The SVG also has a line of no width across the mouth, which a cutter may follow.
+3. **Adding a tall letter to a font changes signs that don't use it,** since the default depth, word
+   space and leading come from the font's tallest letter. Add a `|` that's 160 high to
+   fonts/block.json, and set `TO LET` over `CALL` with `--width 600 --gap 35`. The page grows from
+   252 to 313 high, and the word space from 38 to 53. So a repeat order may not match the first,
+   unless you give those three options.
+4. **A run that fails may still have replaced the layout.** If the table can't be printed, as with
+   `> /dev/full`, it exits with 3 and says so, but the new SVG has been saved already.
