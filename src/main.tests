@@ -310,6 +310,36 @@ test "strokes may touch, and letters that aren't used may overlap" with scenario
   })
 }
 
+// The L has its stem's bar left in, and the l has both of its bars. The C is a box with a hole.
+const notch_font = """
+  \{"letters": \{
+    "I": [[[0,0],[16,0],[16,100],[0,100]]],
+    "L": [[[0,0],[56,0],[56,16],[16,16],[16,100],[0,100]], [[0,0],[16,0],[16,100],[0,100]]],
+    "l": [[[0,0],[56,0],[56,16],[16,16],[16,100],[0,100]], [[0,0],[16,0],[16,100],[0,100]],
+      [[16,0],[56,0],[56,16],[16,16]]],
+    "C": [[[0,0],[66,0],[66,100],[0,100]], [[16,16],[66,16],[66,84],[16,84]]],
+    "-": [[[0,36],[34,36],[34,52],[0,52]]]
+  }}
+  """
+
+fn check_notch_refusal(arguments: Str, named: Str) {
+  with_tool(() => {
+    write_file("notches.json", notch_font)
+    write_file("sign.svg", "earlier")
+    expect sign("notches.json {arguments}") == overlap_refusal(named)
+    expect read_file("sign.svg") == "earlier"
+  })
+}
+
+test "a merged letter with a bar left in is refused" with scenarios {
+  (arguments, named) = each(("ILL --width 200", `"L"`), ("l --width 100", `"l"`))
+  check_notch_refusal(arguments, named)
+}
+
+test "a letter whose mouth is drawn as a hole is refused" with scenarios {
+  check_notch_refusal(each("ICI --width 160", "C- --width 67"), `"C"`)
+}
+
 const sample_font: [u8] = embed "../fonts/block.json"
 
 fn check_sample(arguments: Str, expected: CommandResult) {
