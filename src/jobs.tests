@@ -99,14 +99,55 @@ pub fn Job.spell(self) -> Wording {
   wording.spell(@font(), @text, kerning.parse(@kerns.map((pair, amount) => "{pair}={amount}")))
 }
 
-// Draws on a tiny grid, so that polygons often touch, nest or cover just the same area. Half of the
-// letters are then stretched and slanted to near the largest size, where one corner may be nudged.
+// Draws on a tiny grid, so that polygons often touch, nest or cover just the same area.
 pub fn random_strokes(edit rng: random.Rng) -> List<List<Point>> {
   var polygons = List<List<Point>>()
   for _ in 0..rng.between(1, 4) { polygons.push(random_stroke(edit rng, polygons)) }
+  sometimes_enlarged(edit rng, polygons, reach: 3)
+}
+
+// Draws holes, islands and their own holes, in any order. Each is drawn in a box that's inside the
+// last one, and that often shares a side with it.
+pub fn random_nest(edit rng: random.Rng) -> List<List<Point>> {
+  var polygons = List<List<Point>>(), low = Point { x: -9, y: -9 }, high = Point { x: 9, y: 9 }
+  for _ in 0..rng.between(2, 5) {
+    polygons.push(random_shape(edit rng, low, high))
+    insets = List.filled_by(4, _ => if rng.chance(0.15) { 0 } else { rng.between(1, 2) })
+    low = Point { x: low.x + insets[0], y: low.y + insets[1] }
+    high = Point { x: high.x - insets[2], y: high.y - insets[3] }
+  }
+
+  rng.shuffle(edit polygons)
+  sometimes_enlarged(edit rng, polygons, reach: 9)
+}
+
+// Returns the box, a diamond that touches its sides, or the box with a spike of no width that runs
+// to the middle of the grid or to its rim.
+fn random_shape(edit rng: random.Rng, low: Point, high: Point) -> List<Point> {
+  var corners: List<Point> = [low, Point { ..low, x: high.x }, high, Point { ..high, x: low.x }]
+  if rng.chance(0.15) {
+    (x, y) = (rng.between(low.x + 1, high.x - 1), rng.between(low.y + 1, high.y - 1))
+    corners = [Point { ..low, x }, Point { ..high, y }, Point { ..high, x }, Point { ..low, y }]
+  } else if rng.chance(0.4) {
+    bend = Point { x: 9 * rng.between(-1, 1), y: low.y }
+    corners.append([low, bend, Point { ..bend, y: high.y }, bend])
+  }
+
+  if rng.chance(0.5) { corners.reverse() }
+  corners
+}
+
+// Half of the letters are stretched and slanted to near the largest size, where one corner may be
+// nudged. No coordinate that comes in is farther from 0 than `reach`.
+fn sometimes_enlarged(
+  edit rng: random.Rng,
+  take polygons: List<List<Point>>,
+  reach: Int,
+) -> List<List<Point>> {
   if rng.chance(0.5) { return polygons }
 
-  (scale, slant) = (max_length / 8 - rng.between(1, 999), rng.between(0, max_length / 9))
+  scale = max_length / (2 * reach + 2) - rng.between(1, 999)
+  slant = rng.between(0, max_length / (2 * reach + 3))
   for edit corners in polygons {
     for edit p in corners {
       p = Point { x: scale * p.x + slant * p.y, y: scale * p.y - slant * p.x }

@@ -2,12 +2,12 @@
 import random
 import server/scenarios { CommandResult, check_all_or_nothing, read_file, run_command, write_file }
 import ./fraction { whole }
-import ./jobs { Job, random_job, random_sign, random_strokes }
+import ./jobs { Job, random_job, random_nest, random_sign, random_strokes }
 import ./letter { Point, max_length }
 import ./model
 import ./shapes { are_too_close }
 import ./sign_model
-import ./stroke_model { strokes_overlap }
+import ./stroke_model { fills_its_outline, strokes_overlap }
 
 const half_mm_font = """
   \{"mm_per_unit": 0.5, "letters": \{
@@ -849,6 +849,25 @@ test "random wording is refused just if it uses a letter whose strokes overlap" 
     } else {
       expect outcome == overlap_refusal(overlapping.map(name => "\"{name}\"").join(", "))
       expect read_file("sign.svg") == "earlier"
+    }
+  })
+}
+
+test "no letter is saved with a part of its outline cut away" (seed: u64) with scenarios {
+  with_tool(() => {
+    var rng = random.new(seed)
+    drawn = if rng.chance(0.5) { random_nest(edit rng) } else { random_strokes(edit rng) }
+    job = Job {
+      drawings: Map.of_pairs([('a', drawn)]),
+      text: "a",
+      rules: Rules { margin: 0, minimum: 1, depth: 0, word_space: 0 },
+    }
+
+    outcome = job.run(units[0], 2 * max_length)
+    if read_file("sign.svg") is some(svg) {
+      expect fills_its_outline(read_polygons(attribute(svg, "d")))
+    } else {
+      expect outcome == overlap_refusal(`"a"`)
     }
   })
 }

@@ -1,5 +1,5 @@
 import random
-import ./jobs { random_strokes }
+import ./jobs { random_nest, random_strokes }
 import ./letter { max_length }
 import ./shapes { draw }
 import ./stroke_model { strokes_overlap }
@@ -43,10 +43,32 @@ test "touching isn't overlapping" {
   expect not verdict("0,0 9,0 9,6 / 3,2 6,4 0,9")  // They share part of a slope.
 }
 
-test "a hole may touch the outline, and hold an island" {
-  hole = each("2,2 7,2 7,7", "0,0 9,0 9,9", "0,3 9,3 9,5 0,5", "4,0 9,4 4,9 0,4", ring)
-  expect not verdict("{square} / {hole}")
+test "a hole may touch the outline at points, and hold an island" {
+  expect not verdict("{square} / {each("2,2 7,2 7,7", "0,0 7,2 9,9", "4,0 9,4 4,9 0,4")}")
   expect not verdict("{square} / 1,1 8,1 8,8 1,8 / 2,2 7,2 7,7 2,7 / 3,3 6,3 6,6")
+}
+
+test "a hole overlaps if it runs along the edge of a solid polygon" {
+  expect verdict("{square} / {each("0,0 9,0 9,9", "0,3 9,3 9,5 0,5", ring)}")
+  expect verdict("{square} / {each("4,0 5,0 4,4", "9,4 9,5 4,4", "4,9 5,9 4,4", "0,4 0,5 4,4")}")
+  expect verdict("{ring} / 1,1 8,1 8,3 1,3")  // Its middle is along the counter's edge.
+  expect verdict("0,0 4,0 4,9 0,9 / 4,0 9,0 9,9 4,9 / 2,2 4,2 4,6")  // It's where two bars meet.
+
+  // It's in an island.
+  expect verdict("{square} / 1,1 8,1 8,8 1,8 / 2,2 7,2 7,7 2,7 / 3,3 7,3 7,6")
+}
+
+test "a hole may share a side with another hole, or with its island" {
+  expect not verdict("{square} / 2,2 7,2 7,4 2,4 / 2,4 7,4 7,7 2,7")
+  expect not verdict("{square} / 2,2 7,2 7,7 2,7 / 2,4 7,4 7,5 2,5")
+}
+
+test "a line of no width isn't an edge, of a solid polygon or of its hole" {
+  expect not verdict("{ring} / {each("1,1 2,1 2,2", "1,1 1,2 2,2")}")
+  expect not verdict("{square} / 2,2 2,0 7,0 2,0 2,2 5,2 5,5")
+
+  // Two loops run opposite ways, on either side of x = 4.
+  expect not verdict("0,0 4,0 4,9 9,9 9,0 4,0 4,9 0,9 / 2,2 4,2 4,6")
 }
 
 test "a polygon may have a seam, or cross itself, if it goes round nothing twice" {
@@ -69,6 +91,14 @@ test "the thinnest overlap is found, in a letter of the largest size" {
   expect verdict("{slope} / {n - 1},{n - 2} {-n},{n} {-n},0")
 }
 
+test "a hole that only just misses the edge is told from one that's on it, at the largest size" {
+  n = max_length
+  expect verdict("{-n},{-n} {n},{-n} {n},{n} / {n - 2},{n - 2} {n - 1},{n - 1} 0,-1")
+
+  // The second corner is less than a hundred millionth of a unit inside the slope.
+  expect not verdict("{-n},{-n} {n},{-n} {n},{n - 1} / {n},{n - 1} {n - 1},{n - 2} {n - 1},0")
+}
+
 // A polygon is only kept if it doesn't overlap, so that the later ones meet holes and islands.
 test "each polygon that's added to a letter is judged as the model judges it" (seed: u64) {
   var rng = random.new(seed), kept = List<List<Point>>()
@@ -78,4 +108,10 @@ test "each polygon that's added to a letter is judged as the model judges it" (s
     expect overlap(Letter('?', polygons)) == expected
     if not expected { kept = polygons }
   }
+}
+
+test "holes and islands at any depth are judged as the model judges them" (seed: u64) {
+  var rng = random.new(seed)
+  polygons = random_nest(edit rng)
+  expect overlap(Letter('?', polygons)) == strokes_overlap(polygons)
 }
