@@ -15,7 +15,8 @@
 5. A line's gaps are even, less any word space or kern: none is left narrow while it could take room
    from a wider one.
 6. The layout is full size, and shows the letters where the tables say they are.
-7. No layout is saved with a letter whose strokes overlap, as README.md defines that.
+7. No layout is saved with a letter whose strokes overlap, as README.md defines that. That includes
+   a letter in which a hole runs along the edge of the solid polygon that it's in.
 8. The check for overlaps changes no table, layout or refusal for wording whose letters don't
    overlap.
 9. The lines match: no mean gap, less any word space or kern, is below the sign's gap, and a line is
@@ -49,6 +50,7 @@
   lacks is refused, naming them all.
 - A font is refused if a letter's name is a space or a control character, or is U+FFFE or U+FFFF,
   which an SVG can't hold.
-- Only area decides whether a polygon is a hole, so a seam or a spike of no width may stick out.
+- Only area decides whether a polygon is a hole, so a seam or a spike of no width may stick out, or
+  lie along the edge of the polygon that the hole is in.
 - An existing layout is replaced whole, or left alone if the wording is refused. `--out` can't be
   the font.

@@ -156,15 +156,20 @@ and any existing layout is left alone. Nothing is merged for you.
 
     signspace: strokes overlap in "X", "E": merge them into one outline
 
-A letter's strokes overlap if either of these is so:
+A letter's strokes overlap if any of these is so:
 - Two of its polygons share some area, however little, and neither is a hole in the other. A hole
-  lies wholly inside the other polygon, touching its outline or not, and is smaller. So two polygons
-  that cover just the same area overlap.
+  lies wholly inside the other polygon, and is smaller. So two polygons that cover just the same
+  area overlap.
 - One polygon goes round some area more than once.
+- A hole in a solid polygon runs along that polygon's edge for any length, however short. A polygon
+  is *solid* if it lies inside none of the letter's others, or inside an even number of them, as an
+  island does. Its edge is where its area ends, so a seam of no width isn't one. Such a hole could
+  be a leftover bar or a notch, so delete the bar, or draw the notch as part of the outline.
 
-Touching isn't overlapping. Bars may meet along a side or at a corner, and a hole may hold an
-island. A polygon can be drawn either way round. An O can be one polygon with a seam, if its inner
-loop runs the opposite way to its outer one.
+Other touching isn't overlapping. Bars may meet along a side or at a corner. A hole may touch the
+edge at points, or share a side with another hole. It may hold an island, which may run along the
+hole's edge, as the bar of a Θ does. A polygon can be drawn either way round. An O can be one
+polygon with a seam, if its inner loop runs the opposite way to its outer one.
 
 That leaves one limit: two loops of one polygon cancel out where they run opposite ways. So a +
 that's drawn as one polygon, with one bar clockwise and the other anticlockwise, is accepted, and is
@@ -229,7 +234,9 @@ on random jobs that run through the whole command. Half of the jobs have kerns.
   back from the command's output, at small sizes and at the limits.
 - An overlap is found in just the letters that have one, and the refusal names each once, in order.
   That's compared with a model of its own, in src/stroke_model.tests, on letters whose polygons
-  cross, touch and nest, at small sizes and near the limits.
+  cross, touch and nest, at small sizes and near the limits. That includes a hole that runs along a
+  solid polygon's edge.
+- What the SVG fills of a letter reaches as far as its polygons' area does, on all four sides.
 - A spare unit goes to the leftmost of equal gaps.
 - The leading is the one that was wanted, raised or lowered just enough, and the lettering is
   centered on the page.

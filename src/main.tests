@@ -297,6 +297,10 @@ test "strokes may touch, and letters that aren't used may overlap" with scenario
     ),
   )
 
+  check_accepted(stroke_font, text, width, rows)
+}
+
+fn check_accepted(drawings: Str, text: Str, width: Int, rows: Str) {
   expected = """
     Width {width}, margin 0, minimum 1, depth 16. One unit is 1 mm.
 
@@ -305,12 +309,13 @@ test "strokes may touch, and letters that aren't used may overlap" with scenario
 
     """
   with_tool(() => {
-    write_file("strokes.json", stroke_font)
+    write_file("strokes.json", drawings)
     expect sign("strokes.json {text} --width {width}") == CommandResult { stdout: expected }
   })
 }
 
-// The L has its stem's bar left in, and the l has both of its bars. The C is a box with a hole.
+// The L has its stem's bar left in, and the l has both of its bars. The C, U and A have a hole
+// along an edge, as the @'s island does, and the X's bars cross. The rest are drawn soundly.
 const notch_font = """
   \{"letters": \{
     "I": [[[0,0],[16,0],[16,100],[0,100]]],
@@ -318,6 +323,17 @@ const notch_font = """
     "l": [[[0,0],[56,0],[56,16],[16,16],[16,100],[0,100]], [[0,0],[16,0],[16,100],[0,100]],
       [[16,0],[56,0],[56,16],[16,16]]],
     "C": [[[0,0],[66,0],[66,100],[0,100]], [[16,16],[66,16],[66,84],[16,84]]],
+    "U": [[[16,16],[52,16],[52,100],[16,100]], [[0,0],[68,0],[68,100],[0,100]]],
+    "A": [[[0,0],[100,0],[50,100]], [[11,22],[40,20],[12,24]]],
+    "@": [[[0,0],[100,0],[100,100],[0,100]], [[10,10],[90,10],[90,90],[10,90]],
+      [[30,30],[70,30],[70,70],[30,70]], [[40,40],[70,40],[70,60],[40,60]]],
+    "X": [[[0,0],[18,0],[76,100],[58,100]], [[58,0],[76,0],[18,100],[0,100]]],
+    "c": [[[0,0],[66,0],[66,16],[16,16],[16,84],[66,84],[66,100],[0,100]]],
+    "D": [[[0,0],[70,0],[70,100],[0,100]], [[20,50],[45,20],[70,50],[45,80]]],
+    "B": [[[0,0],[60,0],[60,100],[0,100]], [[16,16],[44,16],[44,50],[16,50]],
+      [[16,50],[44,50],[44,84],[16,84]]],
+    "O": [[[0,0],[70,0],[70,100],[0,100],[0,0],[16,16],[16,84],[54,84],[54,16],[16,16]],
+      [[4,4],[12,4],[12,12]]],
     "-": [[[0,36],[34,36],[34,52],[0,52]]]
   }}
   """
@@ -338,6 +354,49 @@ test "a merged letter with a bar left in is refused" with scenarios {
 
 test "a letter whose mouth is drawn as a hole is refused" with scenarios {
   check_notch_refusal(each("ICI --width 160", "C- --width 67"), `"C"`)
+}
+
+test "a hole along an island's edge is refused" with scenarios {
+  check_notch_refusal("I@ --width 200", `"@"`)
+}
+
+test "notched letters are named with those whose strokes cross, once each, in order"
+    with scenarios {
+  check_notch_refusal("'UXI\nAU' --width 10", `"U", "X", "A"`)
+}
+
+test "a hole may touch an edge at a point, another hole or a seam, and unused letters may be notched"
+    with scenarios {
+  (text, width, rows) = each(
+    (
+      "IcI",
+      160,
+      """
+        I          0     16
+        c         52    118      0     100     36.00  3600.00  3600
+        I        144    160      0     100     36.88  3688.00  3688
+        """,
+    ),
+    (
+      "DI",
+      120,
+      """
+        D          0     70
+        I        104    120      0     100     34.00  3400.00  3400
+        """,
+    ),
+    (
+      "BOI",
+      206,
+      """
+        B          0     60
+        O         90    160      0     100     30.00  3000.00  3000
+        I        190    206      0     100     30.00  3000.00  3000
+        """,
+    ),
+  )
+
+  check_accepted(notch_font, text, width, rows)
 }
 
 const sample_font: [u8] = embed "../fonts/block.json"

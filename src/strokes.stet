@@ -4,17 +4,37 @@
 // So a walk up the left side of each such edge passes through all of those areas, however small.
 import ./letter { Edge, Letter, Point, edges_around, extent }
 
-// Says whether one polygon goes round some area more than once, or two share some area and neither
-// is a hole in the other.
+// Says whether one polygon goes round some area more than once, two share some area and neither is
+// a hole in the other, or a hole runs along the edge of a solid polygon that it's in.
 pub fn overlap(letter: Letter) -> Bool {
-  var earlier = List<Stroke>()
-  for corners in letter.polygons {
+  var strokes = List<Stroke>()
+
+  // For each stroke, this has the positions of those that it lies inside.
+  var outers = List.filled(letter.polygons.size, List<Int>())
+  for j, corners in letter.polygons {
     stroke = Stroke.of(corners) else return true
-    if earlier.any(other => clash(other, stroke)) { return true }
-    earlier.push(stroke)
+    for i, earlier in strokes {
+      match relation(earlier, stroke) {
+        :separate => {}
+        :holds => outers[j].push(i)
+        :inside => outers[i].push(j)
+        :clash => return true
+      }
+    }
+
+    strokes.push(stroke)
   }
 
-  false
+  // A stroke at an even depth is solid. Only those just inside it need trying, since a deeper one
+  // can't run along its edge unless they do too.
+  depths = outers.map(around => around.size)
+  any i, hole in strokes {
+    outers[i].any(outer => {
+      depths[outer] % 2 == 0
+        and depths[i] == depths[outer] + 1
+        and runs_along_edge(hole, strokes[outer])
+    })
+  }
 }
 
 // A polygon that goes round no area more than once.
@@ -30,7 +50,7 @@ fn Stroke.of(corners: List<Point>) -> Stroke? {
   for Edge { start, end } in edges {
     if start.y == end.y { continue }
     path = if start.y < end.y { Edge { start, end } } else { Edge { start: end, end: start } }
-    stretches = stretches_beside(path, edges)
+    stretches = stretches_beside(path, :left, edges)
     if stretches.any(stretch => stretch.turns.abs() > 1) { return none }
     walks.push(Walk { path, stretches })
   }
@@ -38,15 +58,36 @@ fn Stroke.of(corners: List<Point>) -> Stroke? {
   Stroke { edges, walks, xs: extent([corners], p => p.x), ys: extent([corners], p => p.y) }
 }
 
-fn clash(a: Stroke, b: Stroke) -> Bool {
-  if are_apart(a.xs, b.xs) or are_apart(a.ys, b.ys) { return false }
+// How one stroke's area lies to another's.
+type Relation = separate | holds | inside | clash
+
+fn relation(a: Stroke, b: Stroke) -> Relation {
+  if are_apart(a.xs, b.xs) or are_apart(a.ys, b.ys) { return :separate }
 
   (from_a, from_b) = (survey(a, b), survey(b, a))
+  if not (from_a.both or from_b.both) { return :separate }
+
   a_sticks_out = from_a.only_own or from_b.only_other
   b_sticks_out = from_b.only_own or from_a.only_other
 
   // If just one sticks out, the other is a hole in it. If neither does, they cover the same area.
-  (from_a.both or from_b.both) and a_sticks_out == b_sticks_out
+  if a_sticks_out == b_sticks_out { :clash } else if a_sticks_out { :holds } else { :inside }
+}
+
+// Looks for a stretch with the hole's area on one side, and none of the solid's on the other. The
+// solid covers all that the hole does, so both areas end there, which they don't at a seam.
+fn runs_along_edge(hole: Stroke, solid: Stroke) -> Bool {
+  var found = Survey {}
+  for path in hole.edges {
+    // This is only for speed, as most of a hole's edges are in line with none of the solid's.
+    if not solid.edges.any(edge => is_in_line(path, edge)) { continue }
+
+    for (near, far) in [(Side.left, Side.right), (Side.right, Side.left)] {
+      found.add(stretches_beside(path, near, hole.edges), stretches_beside(path, far, solid.edges))
+    }
+  }
+
+  found.only_own
 }
 
 fn are_apart(a: (Int, Int), b: (Int, Int)) -> Bool { a.1 <= b.0 or b.1 <= a.0 }
@@ -56,24 +97,28 @@ data Survey { only_own: Bool = false, only_other: Bool = false, both: Bool = fal
 
 fn survey(own: Stroke, other: Stroke) -> Survey {
   var found = Survey {}
-  for Walk { path, stretches: ours } in own.walks {
-    theirs = stretches_beside(path, other.edges)
-    var i = 0, j = 0
-    while i < ours.size and j < theirs.size {
-      match (ours[i].turns != 0, theirs[j].turns != 0) {
-        (true, true) => found.both = true
-        (true, false) => found.only_own = true
-        (false, true) => found.only_other = true
-        (false, false) => {}
-      }
-
-      (our_end, their_end) = (ours[i].end, theirs[j].end)
-      if not their_end.is_before(our_end) { i += 1 }
-      if not our_end.is_before(their_end) { j += 1 }
-    }
+  for Walk { path, stretches } in own.walks {
+    found.add(stretches, stretches_beside(path, :left, other.edges))
   }
 
   found
+}
+
+// Takes in two strokes' stretches along one path.
+fn Survey.add(edit self, ours: [Stretch], theirs: [Stretch]) {
+  var i = 0, j = 0
+  while i < ours.size and j < theirs.size {
+    match (ours[i].turns != 0, theirs[j].turns != 0) {
+      (true, true) => @both = true
+      (true, false) => @only_own = true
+      (false, true) => @only_other = true
+      (false, false) => {}
+    }
+
+    (our_end, their_end) = (ours[i].end, theirs[j].end)
+    if not their_end.is_before(our_end) { i += 1 }
+    if not our_end.is_before(their_end) { j += 1 }
+  }
 }
 
 // A place along a path, as the exact share `part / whole` of its length.
@@ -90,13 +135,18 @@ data Stretch { end: Place, turns: Int }
 // A place where an outline crosses a walk, and what that adds to the turns.
 data Crossing { at: Place, change: Int }
 
-// Splits the walk wherever the outline crosses it. The walk is just to the left of the path, so a
-// corner that's exactly in line with the path is on its right.
-fn stretches_beside(path: Edge, outline: [Edge]) -> List<Stretch> {
+// The side of a path that a walk is on.
+type Side = left | right
+
+// Splits the walk wherever the outline crosses it. The walk is just to one side of the path, so a
+// corner that's exactly in line with the path is on the walk's other side.
+fn stretches_beside(path: Edge, side: Side, outline: [Edge]) -> List<Stretch> {
+  // A corner is to the left of the walk if it's at least this far leftward of the path.
+  left_of_walk = if side is :left { 1 } else { 0 }
   var turns = 0, crossings = List<Crossing>()
   for edge in outline {
     (from, to) = (leftward(path, edge.start), leftward(path, edge.end))
-    if (from > 0) == (to > 0) { continue }
+    if (from >= left_of_walk) == (to >= left_of_walk) { continue }
 
     // Far enough back along the path's line, the outline goes round nothing.
     change = (to - from).sign()
@@ -124,4 +174,8 @@ fn stretches_beside(path: Edge, outline: [Edge]) -> List<Stretch> {
 fn leftward(edge: Edge, point: Point) -> Int {
   Edge { start, end } = edge
   (end.x - start.x) * (point.y - start.y) - (end.y - start.y) * (point.x - start.x)
+}
+
+fn is_in_line(path: Edge, edge: Edge) -> Bool {
+  leftward(path, edge.start) == 0 and leftward(path, edge.end) == 0
 }
