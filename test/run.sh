@@ -18,6 +18,17 @@ fit_tightly() {
 
 expect_letters() { test "$(grep -c '<path' sign.svg)" = "$1"; }
 
+# Checks that the font's O is refused, with no table, and that the last layout is left alone.
+expect_overlap() {
+  cp sign.svg earlier.svg
+  code=0
+  "$PROGRAM" "$1" OO --width 1000000000 -o sign.svg > table 2> refusal || code=$?
+  test "$code" = 2
+  test ! -s table
+  test "$(cat refusal)" = 'signspace: strokes overlap in "O": merge them into one outline'
+  cmp sign.svg earlier.svg
+}
+
 echo "every letter of the sample font"
 fit_tightly "$font" "ABCDEFGHIJKLM NOPQRSTUVWXYZ .,-'!" --minimum 5
 expect_letters 31
@@ -78,13 +89,24 @@ fit_tightly bulbs.json OO
 expect_letters 2
 
 bulbs 55999999
-cp sign.svg earlier.svg
-code=0
-"$PROGRAM" bulbs.json OO --width 1000000000 -o sign.svg > table 2> refusal || code=$?
-test "$code" = 2
-test ! -s table
-test "$(cat refusal)" = 'signspace: strokes overlap in "O": merge them into one outline'
-cmp sign.svg earlier.svg
+expect_overlap bulbs.json
+
+echo "a box with a hole of 4,000 corners, which touches its edge at points, or for one unit"
+comb() {
+  awk -v run="$1" 'BEGIN {
+    n = 100000000
+    printf "{\"letters\": {\"O\": [[[%d,%d],[%d,%d],[%d,%d],[%d,%d]],[", -n, -n, n, -n, n, n, -n, n
+    for (i = 0; i < 4000; i++) printf "[%d,%d],", i * 20000, n - (i + 1) % 2
+    printf "[%d,%d],[0,0]]]}}\n", 3999 * 20000 + 1, n - 1 + run
+  }' > comb.json
+}
+
+comb 0
+fit_tightly comb.json OO
+expect_letters 2
+
+comb 1
+expect_overlap comb.json
 
 echo "2,000 letters in 200 lines, at one gap"
 lines=$(awk 'BEGIN { for (i = 0; i < 100; i++) print "T.T RAILWAY\nQUAY, HOTEL" }')
