@@ -1,9 +1,10 @@
 # Notes
 
 ## Open questions about the spec
-- Should a negative kern be able to bring letters closer than the minimum? Taken just like a word
-  space of that size, it would, and could make them overlap or change places. Rules 1 and 3 forbid
-  that, so the pair closes up only as far as they allow. A smaller `--minimum` lets it go further.
+- Should a notch be refused when it's drawn as part of one polygon, with a line of no width across
+  its mouth? This C is spaced as a closed box, just as one with a hole along its side was:
+  `[[[0,0],[66,0],[66,16],[16,16],[16,84],[66,84],[66,16],[66,100],[0,100]]]`. It has no hole, so it
+  doesn't overlap, and rule 8 keeps it accepted.
 
 ## Rules that must always hold
 1. No two letters on the sign come closer than the minimum, in any direction, even when they aren't

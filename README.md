@@ -38,14 +38,22 @@ All lengths are whole numbers of the font's units.
 | `--kern` | `PAIR=N` gives that pair's gap N more units. It can be given several times | none |
 
 It exits with 1 if the wording can't fit, 2 for a bad option, font or wording, and 3 if a file
-can't be read or written.
+can't be read or written. If it's the table that can't be printed, the new layout has been saved
+already.
+
+Wording that starts with a hyphen goes after `--`, which comes after all the options:
+
+    $ tmp/signspace fonts/block.json --width 300 -o tmp/a.svg -- -A-
+
+The default depth, word space and leading change when a taller letter is added to the font, even if
+the sign doesn't use it. So a repeat order should give `--depth`, `--space` and `--leading`.
 
 The depth doesn't limit tucking under or over one arm, so a full stop goes under a T, or a hyphen
 over an L's foot, whatever the depth.
 
 The wording can be any length, but the command is meant for up to about 2,000 letters, and slows
 down sharply beyond that. Each line's letters are measured afresh, so ten lines take about as long
-as ten runs.
+as ten runs. Very fine outlines are slow with a very large minimum.
 
 ## Several lines
 
@@ -115,6 +123,9 @@ shows the kern that you gave, beside the true mean gap. The width that a refusal
 every letter as close as it may go, so positive kerns add to it, but negative ones never bring it
 below that of the unkerned wording.
 
+Closing up one pair can open the next. In T.T, if the two Ts are already at the minimum, a kern that
+moves the full stop toward the first moves it away from the second.
+
 A pair that the wording doesn't use is ignored, even if the font lacks its letters. A value of any
 other form, a number out of range, a pair with a space and a pair that's given twice are bad
 options.
@@ -171,9 +182,10 @@ edge at points, or share a side with another hole. It may hold an island, which 
 hole's edge, as the bar of a Θ does. A polygon can be drawn either way round. An O can be one
 polygon with a seam, if its inner loop runs the opposite way to its outer one.
 
-That leaves one limit: two loops of one polygon cancel out where they run opposite ways. So a +
+That leaves two limits. Two loops of one polygon cancel out where they run opposite ways. So a +
 that's drawn as one polygon, with one bar clockwise and the other anticlockwise, is accepted, and is
-cut with a hole in its middle.
+cut with a hole in its middle. And a line of no width is spaced as part of its letter. So a C that's
+drawn as one polygon, with such a line across its mouth, is accepted, and is spaced as if closed.
 
 Letters that the font lacks are reported ahead of this, and this ahead of a board that's too narrow.
 Letters that the wording doesn't use aren't checked.

@@ -1,5 +1,8 @@
 # Reviews
 
+The owner has decided all the cases in the two reviews of 2027-01-09. The second review's first two
+letters are now refused, and the other cases stay as the program has them.
+
 ## 2027-01-09, at 3396ea8
 
 **No bug found.**
