@@ -1,6 +1,10 @@
 // These tests run the real main on a simulated machine.
 import random
 import server/scenarios { CommandResult, check_all_or_nothing, read_file, run_command, write_file }
+import ./end_to_end/command {
+  check_accepted, check_refused, overlap_refusal, refusal, run_sign, size_needed, too_low,
+  too_narrow,
+}
 import ./fraction { whole }
 import ./jobs { Job, random_job, random_nest, random_sign, random_strokes }
 import ./letter { Point, max_length }
@@ -17,15 +21,10 @@ const half_mm_font = """
   }}
   """
 
-fn with_tool(scene: fn()) {
-  files = [("font.json", half_mm_font), ("bad.json", `{"letters": {"A": []}}`)]
-  scenarios.run(main, autostart: false, files: files.map(x => (x.0, x.1.bytes)), scene)
-}
-
-fn sign(arguments: Str) -> CommandResult { run_command("{arguments} --out sign.svg") }
-
-fn refusal(exit_code: u8, message: Str) -> CommandResult {
-  CommandResult { exit_code, stderr: "signspace: {message}\n" }
+// Plays the scene on a machine that has the command, and this font as font.json. It's here because
+// no other file can name main.
+pub fn with_font(font_json: [u8], scene: fn()) {
+  scenarios.run(main, autostart: false, files: [("font.json", font_json)], scene)
 }
 
 test "the table gives each letter's place, and the gap before it" with scenarios {
@@ -40,36 +39,35 @@ test "the table gives each letter's place, and the gap before it" with scenarios
     I         29     31      4      12      9.00  108.00  108
 
     """
-  with_tool(() => {
-    expect sign("font.json 'AII I' --width 32 --margin 1 --depth 3")
-      == CommandResult { stdout: expected }
-  })
+  check_accepted(half_mm_font, "'AII I' --width 32 --margin 1 --depth 3", expected)
 }
 
 test "wording that can't fit is refused with the width it needs" with scenarios {
-  with_tool(() => {
-    command = "font.json 'AI I' --minimum 3 --space 6 --margin 2"
-    expect sign("{command} --width 26")
-      == refusal(1, "the wording needs a width of 27, but the board's is 26")
-    expect sign("{command} --width 27").exit_code == 0
+  with_font(half_mm_font, () => {
+    arguments = "'AI I' --minimum 3 --space 6 --margin 2"
+    expect run_sign("{arguments} --width 26") == too_narrow(27, board: 26)
+    expect run_sign("{arguments} --width 27").exit_code == 0
   })
 }
 
 test "the depth is a sixth of the tallest letter, unless it's chosen" with scenarios {
-  with_tool(() => {
-    expect sign("font.json AI --width 10").stdout.contains("depth 2.")
-    expect sign("font.json AI --width 10 --depth 0").stdout.ends_with(" 12\n")
-    expect sign("font.json AI --width 10 --depth 7").stdout.ends_with(" 54\n")
+  with_font(half_mm_font, () => {
+    expect run_sign("AI --width 10").stdout.contains("depth 2.")
+    expect run_sign("AI --width 10 --depth 0").stdout.ends_with(" 12\n")
+    expect run_sign("AI --width 10 --depth 7").stdout.ends_with(" 54\n")
   })
 }
 
 test "bad input is explained" with scenarios {
-  with_tool(() => {
-    expect sign("font.json AXE --width 99") == refusal(2, `the font has no "X", "E"`)
-    expect sign("font.json ' ' --width 99") == refusal(2, "the wording has no letters")
-    expect sign("bad.json A --width 99")
+  with_font(half_mm_font, () => {
+    expect run_sign("AXE --width 99") == refusal(2, `the font has no "X", "E"`)
+    expect run_sign("' ' --width 99") == refusal(2, "the wording has no letters")
+
+    write_file("bad.json", `{"letters": {"A": []}}`)
+    expect run_command("bad.json A --width 99 --out sign.svg")
       == refusal(2, `bad.json: letter "A": it needs at least one polygon`)
-    expect sign("none.json A --width 99") == refusal(3, `"none.json": no such file or folder`)
+    expect run_command("none.json A --width 99 --out sign.svg")
+      == refusal(3, `"none.json": no such file or folder`)
   })
 }
 
@@ -87,9 +85,7 @@ test "a length that's out of range is refused" with scenarios {
     "--align middle",
     "--height 50000000000001",
   )
-  with_tool(() => {
-    expect sign("font.json A --width 99 {option}").exit_code == 2
-  })
+  with_font(half_mm_font, () => { expect run_sign("A --width 99 {option}").exit_code == 2 })
 }
 
 test "the layout is full size, the right way up, and where the table says" with scenarios {
@@ -101,8 +97,8 @@ test "the layout is full size, the right way up, and where the table says" with 
     </svg>
 
     """
-  with_tool(() => {
-    rows = sign("font.json 'A<' --width 21 --margin 1").stdout.lines()
+  with_font(half_mm_font, () => {
+    rows = run_sign("'A<' --width 21 --margin 1").stdout.lines()
     expect rows[3..].map(row => row.words().list()[..3].join(" ")) == ["A 1 8", "< 14 20"]
     expect read_file("sign.svg") == expected
   })
@@ -131,24 +127,21 @@ test "each line has its own table, and one layout holds them all" with scenarios
     </svg>
 
     """
-  with_tool(() => {
-    expect sign("font.json '<\nII' --width 12 --margin 1") == CommandResult { stdout: tables }
+  with_font(half_mm_font, () => {
+    expect run_sign("'<\nII' --width 12 --margin 1") == CommandResult { stdout: tables }
     expect read_file("sign.svg") == drawn
   })
 }
 
 test "the leading is 4/3 of the tallest letter, unless it's chosen or is too small" with scenarios {
   (option, baseline) = each(("", 28), ("--leading 40", 52), ("--leading 1", 25))
-  with_tool(() => {
-    expect sign("font.json 'I\nI' --width 9 {option}").stdout.contains("2, baseline {baseline}.")
+  with_font(half_mm_font, () => {
+    expect run_sign("'I\nI' --width 9 {option}").stdout.contains("2, baseline {baseline}.")
   })
 }
 
 test "a refusal names the most that any line needs" with scenarios {
-  with_tool(() => {
-    expect sign("font.json 'II\nIIII\nI\nIII' --width 4")
-      == refusal(1, "the wording needs a width of 11, but the board's is 4")
-  })
+  check_refused(half_mm_font, "'II\nIIII\nI\nIII' --width 4", too_narrow(11, board: 4))
 }
 
 test "a single line gets a title if the board has a height" with scenarios {
@@ -160,34 +153,26 @@ test "a single line gets a title if the board has a height" with scenarios {
     I          2      4
 
     """
-  with_tool(() => {
-    expect sign("font.json I --width 6 --height 17") == CommandResult { stdout: expected }
-  })
+  check_accepted(half_mm_font, "I --width 6 --height 17", expected)
 }
 
 test "a board that's too low is refused after one that's too narrow" with scenarios {
-  with_tool(() => {
+  with_font(half_mm_font, () => {
     write_file("sign.svg", "earlier")
-    command = "font.json 'II\nI' --margin 1 --leading 99"
-    expect sign("{command} --width 6 --height 26")
-      == refusal(1, "the wording needs a width of 7, but the board's is 6")
-    expect sign("{command} --width 7 --height 26")
-      == refusal(1, "the wording needs a height of 27, but the board's is 26")
+    arguments = "'II\nI' --margin 1 --leading 99"
+    expect run_sign("{arguments} --width 6 --height 26") == too_narrow(7, board: 6)
+    expect run_sign("{arguments} --width 7 --height 26") == too_low(27, board: 26)
     expect read_file("sign.svg") == "earlier"
-    expect sign("{command} --width 7 --height 27").exit_code == 0
+    expect run_sign("{arguments} --width 7 --height 27").exit_code == 0
   })
 }
 
 test "a refusal leaves the earlier layout alone" with scenarios {
-  with_tool(() => {
-    write_file("sign.svg", "earlier")
-    expect sign("font.json AA --width 5").exit_code == 1
-    expect read_file("sign.svg") == "earlier"
-  })
+  check_refused(half_mm_font, "AA --width 5", too_narrow(15, board: 5))
 }
 
 test "the layout can't replace the font" with scenarios {
-  with_tool(() => {
+  with_font(half_mm_font, () => {
     expect run_command("font.json A --width 99 -o ./font.json")
       == refusal(2, "--out would overwrite the font")
     expect read_file("font.json") == half_mm_font
@@ -195,8 +180,8 @@ test "the layout can't replace the font" with scenarios {
 }
 
 test "whatever fails, the layout is the old one or the new one" with scenarios {
-  with_tool(() => {
-    expect sign("font.json AI --width 20").exit_code == 0
+  with_font(half_mm_font, () => {
+    expect run_sign("AI --width 20").exit_code == 0
     check_all_or_nothing("font.json IA --width 30 -o sign.svg")
   })
 }
@@ -204,18 +189,16 @@ test "whatever fails, the layout is the old one or the new one" with scenarios {
 test "the width that's needed is accepted, even when every length is at its limit" with scenarios {
   huge =
     `{"letters": {"A": [[[-N, -N], [N, -99999999], [1, N]]], "V": [[[-N, N], [N, N], [0, -N]]]}}`
-  command = "huge.json 'AV A' --margin N --minimum N --depth N --space N".replace("N", "100000000")
-  with_tool(() => {
-    write_file("huge.json", huge.replace("N", "100000000"))
-    complaint = sign("{command} --width 1").stderr
-    needed = complaint.words().list()[7].trim_suffix(",")
-    expect sign("{command} --width {needed}").exit_code == 0
-    expect sign("{command} --width 50000000000000").exit_code == 0
+  arguments = "'AV A' --margin N --minimum N --depth N --space N".replace("N", "100000000")
+  with_font(huge.replace("N", "100000000"), () => {
+    needed = size_needed(run_sign("{arguments} --width 1"))
+    expect run_sign("{arguments} --width {needed}").exit_code == 0
+    expect run_sign("{arguments} --width 50000000000000").exit_code == 0
   })
 }
 
 test "wording may begin with a hyphen after --" with scenarios {
-  with_tool(() => {
+  with_font(half_mm_font, () => {
     expect run_command("--width 99 -o sign.svg -- font.json -A")
       == refusal(2, `the font has no "-"`)
   })
@@ -241,31 +224,21 @@ const stroke_font = """
   }}
   """
 
-fn overlap_refusal(names: Str) -> CommandResult {
-  refusal(2, "strokes overlap in {names}: merge them into one outline")
-}
-
 test "a letter whose strokes overlap is refused, and the earlier layout is left alone"
     with scenarios {
   (text, width, named) =
     each(("FEE", 300, `"E"`), ("I", 100, `"I"`), ("44", 300, `"4"`), ("k", 100, `"k"`))
-  with_tool(() => {
-    write_file("strokes.json", stroke_font)
-    write_file("sign.svg", "earlier")
-    expect sign("strokes.json {text} --width {width}") == overlap_refusal(named)
-    expect read_file("sign.svg") == "earlier"
-  })
+  check_refused(stroke_font, "{text} --width {width}", overlap_refusal(named))
 }
 
 test "overlaps are reported after missing letters, and before a narrow board" with scenarios {
-  with_tool(() => {
-    write_file("strokes.json", stroke_font)
-    expect sign("strokes.json XFEZ --width 10") == refusal(2, `the font has no "Z"`)
-    expect sign("strokes.json XFEX --width 10") == overlap_refusal(`"X", "E"`)
-    expect sign("strokes.json 'XE\nFZ\nYZ' --width 10") == refusal(2, `the font has no "Z", "Y"`)
-    expect sign("strokes.json 'FH\nX\nEX' --width 10") == overlap_refusal(`"X", "E"`)
-    expect read_file("sign.svg") is none
-  })
+  (text, expected) = each(
+    ("XFEZ", refusal(2, `the font has no "Z"`)),
+    ("XFEX", overlap_refusal(`"X", "E"`)),
+    ("XE\nFZ\nYZ", refusal(2, `the font has no "Z", "Y"`)),
+    ("FH\nX\nEX", overlap_refusal(`"X", "E"`)),
+  )
+  check_refused(stroke_font, "'{text}' --width 10", expected)
 }
 
 test "strokes may touch, and letters that aren't used may overlap" with scenarios {
@@ -297,21 +270,18 @@ test "strokes may touch, and letters that aren't used may overlap" with scenario
     ),
   )
 
-  check_accepted(stroke_font, text, width, rows)
+  check_accepted(stroke_font, "{text} --width {width}", table_of(width, rows))
 }
 
-fn check_accepted(drawings: Str, text: Str, width: Int, rows: Str) {
-  expected = """
+// Returns the table that has these rows, for a line with no option but its width.
+fn table_of(width: Int, rows: Str) -> Text {
+  """
     Width {width}, margin 0, minimum 1, depth 16. One unit is 1 mm.
 
     Letter  Left  Right  Space  Height  Mean gap     Area  Exact area
     {rows}
 
     """
-  with_tool(() => {
-    write_file("strokes.json", drawings)
-    expect sign("strokes.json {text} --width {width}") == CommandResult { stdout: expected }
-  })
 }
 
 // The L has its stem's bar left in, and the l has both of its bars. The C, U and A have a hole
@@ -338,31 +308,22 @@ const notch_font = """
   }}
   """
 
-fn check_notch_refusal(arguments: Str, named: Str) {
-  with_tool(() => {
-    write_file("notches.json", notch_font)
-    write_file("sign.svg", "earlier")
-    expect sign("notches.json {arguments}") == overlap_refusal(named)
-    expect read_file("sign.svg") == "earlier"
-  })
-}
-
 test "a merged letter with a bar left in is refused" with scenarios {
   (arguments, named) = each(("ILL --width 200", `"L"`), ("l --width 100", `"l"`))
-  check_notch_refusal(arguments, named)
+  check_refused(notch_font, arguments, overlap_refusal(named))
 }
 
 test "a letter whose mouth is drawn as a hole is refused" with scenarios {
-  check_notch_refusal(each("ICI --width 160", "C- --width 67"), `"C"`)
+  check_refused(notch_font, each("ICI --width 160", "C- --width 67"), overlap_refusal(`"C"`))
 }
 
 test "a hole along an island's edge is refused" with scenarios {
-  check_notch_refusal("I@ --width 200", `"@"`)
+  check_refused(notch_font, "I@ --width 200", overlap_refusal(`"@"`))
 }
 
 test "notched letters are named with those whose strokes cross, once each, in order"
     with scenarios {
-  check_notch_refusal("'UXI\nAU' --width 10", `"U", "X", "A"`)
+  check_refused(notch_font, "'UXI\nAU' --width 10", overlap_refusal(`"U", "X", "A"`))
 }
 
 test "a hole may touch an edge at a point, another hole or a seam, and unused letters may be notched"
@@ -396,20 +357,13 @@ test "a hole may touch an edge at a point, another hole or a seam, and unused le
     ),
   )
 
-  check_accepted(notch_font, text, width, rows)
+  check_accepted(notch_font, "{text} --width {width}", table_of(width, rows))
 }
 
 const sample_font: [u8] = embed "../fonts/block.json"
 
-fn check_sample(arguments: Str, expected: CommandResult) {
-  with_tool(() => {
-    write_file("block.json", sample_font)
-    expect sign("block.json {arguments}") == expected
-  })
-}
-
 test "a short word keeps the gap that's wanted" with scenarios {
-  stdout = """
+  tables = """
     Width 1200, margin 30, minimum 5, depth 19. One unit is 1 mm.
 
     Letter  Left  Right  Space  Height  Mean gap     Area  Exact area
@@ -419,11 +373,11 @@ test "a short word keeps the gap that's wanted" with scenarios {
     N        702    772      0     100     35.84  3584.00  3584
 
     """
-  check_sample("'OPEN' --width 1200 --margin 30 --minimum 5 --gap 35", CommandResult { stdout })
+  check_accepted(sample_font, "'OPEN' --width 1200 --margin 30 --minimum 5 --gap 35", tables)
 }
 
 test "two lines share the gap that's wanted" with scenarios {
-  stdout = """
+  tables = """
     Width 700, height 312, margin 30, minimum 5, depth 19. One unit is 1 mm.
 
     Line 1, baseline 130.
@@ -442,13 +396,11 @@ test "two lines share the gap that's wanted" with scenarios {
     T        504    576      0     100     35.96  3596.00  3596
 
     """
-  check_sample("'SHOP\nTO LET' --width 700 --margin 30 --minimum 5 --gap 35", CommandResult {
-    stdout,
-  })
+  check_accepted(sample_font, "'SHOP\nTO LET' --width 700 --margin 30 --minimum 5 --gap 35", tables)
 }
 
 test "a long line tightens the whole sign, and fills the board" with scenarios {
-  stdout = """
+  tables = """
     Width 560, height 401, margin 30, minimum 5, depth 19. One unit is 1 mm.
 
     Line 1, baseline 174.
@@ -468,15 +420,16 @@ test "a long line tightens the whole sign, and fills the board" with scenarios {
     E        272    330      0     100     26.88  2688.00  2688
 
     """
-  check_sample(
+  check_accepted(
+    sample_font,
     "'HAVANA\nCAFE' --width 560 --margin 30 --minimum 5 --gap 35 --align left --height 401",
-    CommandResult { stdout },
+    tables,
   )
 }
 
 test "with no gap wanted, the longest line sets it, and a low board lowers the leading"
     with scenarios {
-  stdout = """
+  tables = """
     Width 701, height 400, margin 30, minimum 5, depth 19. One unit is 1 mm.
 
     Line 1, baseline 130.
@@ -499,14 +452,15 @@ test "with no gap wanted, the longest line sets it, and a low board lowers the l
     I        655    671
 
     """
-  check_sample(
+  check_accepted(
+    sample_font,
     "'\n NO \n \nPARKING\nI\n' --width 701 --margin 30 --minimum 5 --align right --height 400",
-    CommandResult { stdout },
+    tables,
   )
 }
 
 test "a leading that's too small is raised to clear the tails" with scenarios {
-  stdout = """
+  tables = """
     Width 500, height 261, margin 20, minimum 5, depth 19. One unit is 1 mm.
 
     Line 1, baseline 120.
@@ -524,14 +478,15 @@ test "a leading that's too small is raised to clear the tails" with scenarios {
     N        288    358      0     100     30.00  3000.00  3000
 
     """
-  check_sample(
+  check_accepted(
+    sample_font,
     "'QUAY,\nINN' --width 500 --margin 20 --minimum 5 --gap 30 --leading 100",
-    CommandResult { stdout },
+    tables,
   )
 }
 
 test "the minimum holds letters wider apart than the gap that's wanted" with scenarios {
-  stdout = """
+  tables = """
     Width 300, height 151, margin 10, minimum 8, depth 19. One unit is 1 mm.
 
     Line 1, baseline 125.
@@ -541,27 +496,29 @@ test "the minimum holds letters wider apart than the gap that's wanted" with sce
     T        154    226      0      16     24.00  384.00  384
 
     """
-  check_sample("'T.T' --width 300 --margin 10 --minimum 8 --gap 0 --height 151", CommandResult {
-    stdout,
-  })
+  check_accepted(
+    sample_font,
+    "'T.T' --width 300 --margin 10 --minimum 8 --gap 0 --height 151",
+    tables,
+  )
 }
 
 test "a sign that can't fit is refused with the width it needs, or else the height" with scenarios {
-  (arguments, problem) = each(
+  (arguments, expected) = each(
     (
       "'QUAY,\nINN' --width 500 --margin 20 --minimum 5 --gap 30 --height 260",
-      "height of 261, but the board's is 260",
+      too_low(261, board: 260),
     ),
     (
       "'INN\nHAVANA' --width 400 --margin 20 --minimum 5 --gap 30 --height 100",
-      "width of 473, but the board's is 400",
+      too_narrow(473, board: 400),
     ),
   )
-  check_sample(arguments, refusal(1, "the wording needs a {problem}"))
+  check_refused(sample_font, arguments, expected)
 }
 
 test "kerns close up an apostrophe, and the line is still centered" with scenarios {
-  stdout = """
+  tables = """
     Width 700, margin 30, minimum 5, depth 19. One unit is 1 mm.
 
     Letter  Left  Right  Space  Height  Mean gap     Area  Exact area
@@ -573,14 +530,15 @@ test "kerns close up an apostrophe, and the line is still centered" with scenari
     S        524    586    -18      32     17.50   560.00  560
 
     """
-  check_sample(
+  check_accepted(
+    sample_font,
     "\"MARY'S\" --width 700 --margin 30 --minimum 5 --gap 35 --kern \"Y'=-15\" --kern \"'S=-18\"",
-    CommandResult { stdout },
+    tables,
   )
 }
 
 test "a kern widens its own pair alone, and pairs that aren't used are ignored" with scenarios {
-  stdout = """
+  tables = """
     Width 400, margin 30, minimum 5, depth 19. One unit is 1 mm.
 
     Letter  Left  Right  Space  Height  Mean gap     Area  Exact area
@@ -590,14 +548,15 @@ test "a kern widens its own pair alone, and pairs that aren't used are ignored" 
     L        314    370      0     100     49.96  4996.00  4996
 
     """
-  check_sample(
+  check_accepted(
+    sample_font,
     "HILL --width 400 --margin 30 --minimum 5 --kern IL=10 --kern LI=40 --kern '9?=3'",
-    CommandResult { stdout },
+    tables,
   )
 }
 
 test "a kern applies on every line, beside word spaces" with scenarios {
-  stdout = """
+  tables = """
     Width 700, height 312, margin 30, minimum 5, depth 19. One unit is 1 mm.
 
     Line 1, baseline 130.
@@ -615,14 +574,15 @@ test "a kern applies on every line, beside word spaces" with scenarios {
     O        295    365     -6     100     29.24  2924.00  2924
 
     """
-  check_sample(
+  check_accepted(
+    sample_font,
     "'TO TO\nOTTO' --width 700 --margin 30 --minimum 5 --gap 35 --align left --kern TO=-6 --kern OT=9",
-    CommandResult { stdout },
+    tables,
   )
 }
 
 test "kerns are left out of the gap that the lines share" with scenarios {
-  stdout = """
+  tables = """
     Width 420, height 312, margin 30, minimum 5, depth 19. One unit is 1 mm.
 
     Line 1, baseline 130.
@@ -640,14 +600,15 @@ test "kerns are left out of the gap that the lines share" with scenarios {
     L        317    373     -8     100     43.96  4396.00  4396
 
     """
-  check_sample(
+  check_accepted(
+    sample_font,
     "'MILL\nHILL' --width 420 --margin 30 --minimum 5 --kern MI=12 --kern LL=-8",
-    CommandResult { stdout },
+    tables,
   )
 }
 
 test "a kern counts toward the width that's needed" with scenarios {
-  stdout = """
+  tables = """
     Width 291, margin 30, minimum 5, depth 19. One unit is 1 mm.
 
     Letter  Left  Right  Space  Height  Mean gap     Area  Exact area
@@ -657,15 +618,16 @@ test "a kern counts toward the width that's needed" with scenarios {
     L        205    261      0     100     20.96  2096.00  2096
 
     """
-  check_sample("HILL --width 291 --margin 30 --minimum 5 --kern HI=20", CommandResult { stdout })
-  check_sample(
+  check_accepted(sample_font, "HILL --width 291 --margin 30 --minimum 5 --kern HI=20", tables)
+  check_refused(
+    sample_font,
     "HILL --width 280 --margin 30 --minimum 5 --kern HI=20",
-    refusal(1, "the wording needs a width of 291, but the board's is 280"),
+    too_narrow(291, board: 280),
   )
 }
 
 test "a kern that goes too far is shown as it was given, beside the true gap" with scenarios {
-  stdout = """
+  tables = """
     Width 200, margin 0, minimum 5, depth 19. One unit is 1 mm.
 
     Letter  Left  Right  Space  Height  Mean gap     Area  Exact area
@@ -674,7 +636,7 @@ test "a kern that goes too far is shown as it was given, beside the true gap" wi
     H        130    198      0     100     39.00  3900.00  3900
 
     """
-  check_sample("HIH --width 200 --minimum 5 --gap 39 --kern HI=-60", CommandResult { stdout })
+  check_accepted(sample_font, "HIH --width 200 --minimum 5 --gap 39 --kern HI=-60", tables)
 }
 
 test "a bad kern is refused before the font is read, and leaves the layout alone" with scenarios {
@@ -686,9 +648,9 @@ test "a bad kern is refused before the font is read, and leaves the layout alone
     ("--kern 'H =4'", `"H =4": a pair can't have a space in it`),
     ("--kern HI=-100000001", "\"HI=-100000001\": {range}"),
   )
-  with_tool(() => {
+  with_font(half_mm_font, () => {
     write_file("sign.svg", "earlier")
-    expect sign("{each("font.json", "none.json")} II --width 700 {options}")
+    expect run_command("{each("font.json", "none.json")} II --width 700 {options} --out sign.svg")
       == refusal(2, "--kern {message}")
     expect read_file("sign.svg") == "earlier"
   })
@@ -697,10 +659,9 @@ test "a bad kern is refused before the font is read, and leaves the layout alone
 test "a kern's pair may look like an option" with scenarios {
   pair = each("-o", "-h", "--", "-=", "==", "=-")
   bar = "[[[0,0],[2,0],[2,9],[0,9]]]"
-  with_tool(() => {
-    write_file("bars.json", `{"letters": {"-": B, "=": B, "o": B, "h": B}}`.replace("B", bar))
+  with_font(`{"letters": {"-": B, "=": B, "o": B, "h": B}}`.replace("B", bar), () => {
     kern = "--kern{each(" ", "=")}{pair}=-3"
-    printed = run_command("--width 99 --gap 8 {kern} -o sign.svg -- bars.json {pair}").stdout
+    printed = run_command("--width 99 --gap 8 {kern} -o sign.svg -- font.json {pair}").stdout
     expect printed.lines()[4].words().list()[3..6] == ["-3", "9", "5.00"]
   })
 }
@@ -721,13 +682,13 @@ fn Job.run(self, unit: Unit, board_width: Int, options: Str = "") -> CommandResu
   })
 
   write_file(
-    "job.json",
+    "font.json",
     "\{\"mm_per_unit\": {unit.millimeters}, \"letters\": \{{letters.join(",")}}}",
   )
   Rules { margin, minimum, depth, word_space } = @rules
   lengths = "--margin {margin} --minimum {minimum} --depth {depth} --space {word_space}"
   kerns = @kerns.map((pair, amount) => "--kern '{pair}={amount}'").join(" ")
-  sign("job.json '{@text}' --width {board_width} {lengths} {kerns} {options}")
+  run_sign("'{@text}' --width {board_width} {lengths} {kerns} {options}")
 }
 
 fn number(text: Str) -> Int { text.to_int() else panic("expected a whole number") }
@@ -828,14 +789,13 @@ fn check_letters(svg: Str, job: Job, places: [(Int, Int)]) {
 
 test "a random job's refusal, table and layout all agree with the model" (seed: u64)
     with scenarios {
-  with_tool(() => {
+  with_font(half_mm_font, () => {
     var rng = random.new(seed)
     job = random_job(edit rng, reach: 12, may_overlap: false)
     (line, unit) = (model.line(job), units[rng.below(units.size)])
     least = line.least_width()
     if least > 1 {
-      expect job.run(unit, least - 1)
-        == refusal(1, "the wording needs a width of {least}, but the board's is {least - 1}")
+      expect job.run(unit, least - 1) == too_narrow(least, board: least - 1)
     }
 
     board_width = least + max(rng.between(-10, 50), 0)
@@ -847,7 +807,7 @@ test "a random job's refusal, table and layout all agree with the model" (seed: 
 
 // These jobs are too large for the model to slide a unit at a time, so it starts from the table.
 fn check_large_job(job: Job, unit: Unit, spare: Int) {
-  needed = number(job.run(unit, 1).stderr.words().list()[7].trim_suffix(","))
+  needed = size_needed(job.run(unit, 1))
   expect job.run(unit, needed - 1).exit_code == 1
 
   board_width = min(needed + spare, widest_board)
@@ -867,7 +827,7 @@ const widest_board = 50_000_000_000_000
 
 test "the table and the layout are exact for random jobs of the largest size" (seed: u64)
     with scenarios {
-  with_tool(() => {
+  with_font(half_mm_font, () => {
     var rng = random.new(seed)
     job = random_job(edit rng, reach: max_length, may_overlap: false)
     spare = [0, rng.below(10 * max_length), widest_board][rng.below(3)]
@@ -887,12 +847,12 @@ test "the table and the layout are exact when every length is at its limit" with
   }
 
   (unit, spare) = (units[each(0..units.size)], each(0, 1, widest_board))
-  with_tool(() => check_large_job(job, unit, spare))
+  with_font(half_mm_font, () => check_large_job(job, unit, spare))
 }
 
 test "random wording is refused just if it uses a letter whose strokes overlap" (seed: u64)
     with scenarios {
-  with_tool(() => {
+  with_font(half_mm_font, () => {
     var rng = random.new(seed)
     var job = random_job(edit rng, reach: 12)
     for name in job.drawings.keys() {
@@ -913,7 +873,7 @@ test "random wording is refused just if it uses a letter whose strokes overlap" 
 }
 
 test "no letter is saved with a part of its outline cut away" (seed: u64) with scenarios {
-  with_tool(() => {
+  with_font(half_mm_font, () => {
     var rng = random.new(seed)
     drawn = if rng.chance(0.5) { random_nest(edit rng) } else { random_strokes(edit rng) }
     job = Job {
@@ -971,7 +931,7 @@ fn check_sign(job: Job, unit: Unit, plan: Plan) -> Tables {
 
 test "a random sign's refusals, tables and layout all agree with the model" (seed: u64)
     with scenarios {
-  with_tool(() => {
+  with_font(half_mm_font, () => {
     var rng = random.new(seed)
     (job, unit) = (random_sign(edit rng, reach: 12), units[rng.below(units.size)])
     (width, height) = (sign_model.least_width(job), sign_model.least_height(job))
@@ -986,12 +946,12 @@ test "a random sign's refusals, tables and layout all agree with the model" (see
 
     if width > 1 {
       expect job.run_plan(unit, Plan { ..plan, width: width - 1, height: 1 })
-        == refusal(1, "the wording needs a width of {width}, but the board's is {width - 1}")
+        == too_narrow(width, board: width - 1)
     }
 
     if height > 1 {
       expect job.run_plan(unit, Plan { ..plan, height: height - 1 })
-        == refusal(1, "the wording needs a height of {height}, but the board's is {height - 1}")
+        == too_low(height, board: height - 1)
     }
 
     tables = check_sign(job, unit, plan)
@@ -1019,7 +979,7 @@ fn check_room(job: Job, tables: Tables, board_width: Int) {
 
 test "a random sign of the largest size fits the board that its refusals name" (seed: u64)
     with scenarios {
-  with_tool(() => {
+  with_font(half_mm_font, () => {
     var rng = random.new(seed)
     (job, unit) = (random_sign(edit rng, reach: max_length), units[rng.below(units.size)])
     var plan = Plan {
@@ -1034,8 +994,8 @@ test "a random sign of the largest size fits the board that its refusals name" (
       leading: [1, max_length][rng.below(2)],
     }
 
-    plan.width = number(job.run_plan(unit, plan).stderr.words().list()[7].trim_suffix(","))
-    plan.height = number(job.run_plan(unit, plan).stderr.words().list()[7].trim_suffix(","))
+    plan.width = size_needed(job.run_plan(unit, plan))
+    plan.height = size_needed(job.run_plan(unit, plan))
     if rng.chance(0.5) { plan.width = widest_board }
     if rng.chance(0.5) { plan.height = widest_board }
     check_room(job, check_sign(job, unit, plan), plan.width)
