@@ -5,6 +5,7 @@ import ./end_to_end/command {
   check_accepted, check_refused, overlap_refusal, refusal, run_sign, size_needed, too_low,
   too_narrow,
 }
+import ./end_to_end/readers { Outline, Report, Svg, Table, read_report, read_svg }
 import ./fraction { whole }
 import ./jobs { Job, random_job, random_nest, random_sign, random_strokes }
 import ./letter { Point, max_length }
@@ -240,41 +241,110 @@ const units: List<Unit> = [
   Unit { millimeters: "1000", millionths: 1_000_000_000 },
 ]
 
-fn Job.run(self, unit: Unit, board_width: Int, options: Str = "") -> CommandResult {
-  letters = @drawings.map((name, polygons) => {
+const widest_board = 50_000_000_000_000
+
+// Plays the scene with the job's letters as the font.
+fn with_job(job: Job, unit: Unit, scene: fn()) {
+  letters = job.drawings.map((name, polygons) => {
     drawn = polygons.map(corners => corners.map(corner => "[{corner.x},{corner.y}]").join(","))
     "\"{name}\": [[{drawn.join("],[")}]]"
   })
 
-  write_file(
-    "font.json",
-    "\{\"mm_per_unit\": {unit.millimeters}, \"letters\": \{{letters.join(",")}}}",
-  )
-  Rules { margin, minimum, depth, word_space } = @rules
-  lengths = "--margin {margin} --minimum {minimum} --depth {depth} --space {word_space}"
-  kerns = @kerns.map((pair, amount) => "--kern '{pair}={amount}'").join(" ")
-  run_sign("'{@text}' --width {board_width} {lengths} {kerns} {options}")
+  with_font("\{\"mm_per_unit\": {unit.millimeters}, \"letters\": \{{letters.join(",")}}}", scene)
 }
 
-fn number(text: Str) -> Int { text.to_int() else panic("expected a whole number") }
+// What the command is told besides the job. An option that's none is left to its default.
+data Request {
+  width: Int,
+  height: Int? = none,
+  gap: Int? = none,
+  align: Align? = none,
+  leading: Int? = none,
+}
 
-// Checks every cell of the table against the model, and returns where it says the letters are.
-fn check_table(printed: Str, job: Job, unit: Unit, board_width: Int) -> List<Int> {
+fn request_for(plan: Plan) -> Request {
+  Request {
+    width: plan.width,
+    height: plan.height,
+    gap: plan.gap,
+    align: plan.align,
+    leading: plan.leading,
+  }
+}
+
+fn Job.run(self, request: Request) -> CommandResult {
+  Rules { margin, minimum, depth, word_space } = @rules
+  var options = "--margin {margin} --minimum {minimum} --depth {depth} --space {word_space}"
+  for pair, amount in @kerns { options.add(" --kern '{pair}={amount}'") }
+  if request.height is some(height) { options.add(" --height {height}") }
+  if request.gap is some(gap) { options.add(" --gap {gap}") }
+  if request.align is some(align) { options.add(" --align {align.name}") }
+  if request.leading is some(leading) { options.add(" --leading {leading}") }
+  run_sign("'{@text}' --width {request.width} {options}")
+}
+
+// Where a run has put the letters of each line.
+data Placed { height: Int, baselines: List<Int>, lefts: List<List<Int>> }
+
+// Runs a job that fits. Checks every cell of the tables against the model, and that the SVG shows
+// the job's own drawings where the tables say, at full size.
+fn check_sign(job: Job, unit: Unit, request: Request) -> Placed {
+  (printed, lines) = (read_report(job.run(request).stdout), sign_model.split_lines(job))
+  expect printed.tables.size == lines.size
+
+  has_titles = lines.size > 1 or request.height is not none
+  expect printed.tables.all(listed => (listed.baseline is not none) == has_titles)
+
+  (height, baselines) = if has_titles {
+    (
+      printed.height() else panic("expected a height"),
+      printed.tables.filter_map(listed => listed.baseline),
+    )
+  } else {
+    page_around(job)
+  }
+
   Rules { margin, minimum, depth, .. } = job.rules
-  expect printed.lines()[0]
-    == "Width {board_width}, margin {margin}, minimum {minimum}, depth {depth}. "
+  size = "Width {request.width}" + if has_titles { ", height {height}" } else { "" }
+  expect printed.heading
+    == "{size}, margin {margin}, minimum {minimum}, depth {depth}. "
       + "One unit is {unit.millimeters} mm."
 
-  check_rows(printed.lines()[3..], job)
+  var outlines = List<Outline>()
+  for i, line in lines {
+    check_rows(printed.tables[i], line)
+    outlines.append(outlines_at(line, printed.tables[i].lefts(), baselines[i]))
+  }
+
+  expect read_svg(read_file("sign.svg") else "") == Svg {
+    view_box: "0 0 {request.width} {height}",
+    width: i128(request.width) * unit.millionths,
+    height: i128(height) * unit.millionths,
+    outlines,
+  }
+
+  Placed { height, baselines, lefts: printed.tables.map(listed => listed.lefts()) }
 }
 
-fn check_rows(printed: [Str], job: Job) -> List<Int> {
-  (depth, kerns) = (job.rules.depth, model.kerns_before(job))
-  (letters, spaces) = model.letters_and_spaces(job)
-  rows = printed.map(row => row.words().map(cell => "{cell}"))
-  expect rows.size == letters.size
+// Returns the height and the baseline of a page that just holds one line and its margins.
+fn page_around(job: Job) -> (Int, List<Int>) {
+  heights = letter_names(job)
+    .flat_map(name => job.drawings[name].flat_map(corners => corners.map(p => p.y)))
+    .sorted()
+  baseline = job.rules.margin + heights[heights.size - 1]
+  (baseline - heights[0] + job.rules.margin, [baseline])
+}
 
-  lefts = rows.map(row => number(row[1]))
+fn letter_names(job: Job) -> List<Char> {
+  job.text.char_list().filter(name => name != ' ' and name != '\n')
+}
+
+fn check_rows(listed: Table, line: Job) {
+  (depth, kerns) = (line.rules.depth, model.kerns_before(line))
+  (letters, spaces) = model.letters_and_spaces(line)
+  expect listed.rows.size == letters.size
+
+  lefts = listed.lefts()
   for at, letter in letters {
     var cells: List<Text> = ["{letter.name}", "{lefts[at]}", "{lefts[at] + letter.width}"]
     if at > 0 {
@@ -285,119 +355,65 @@ fn check_rows(printed: [Str], job: Job) -> List<Int> {
       cells.append([mean.to_hundredths(), area.to_hundredths(), "{area}"])
     }
 
-    expect rows[at] == cells
-  }
-
-  lefts
-}
-
-fn attribute(element: Str, name: Str) -> Text {
-  rest = element.cut_text(" {name}=\"").1 else panic("expected an attribute")
-  rest.cut('"').0
-}
-
-fn millionths_of_a_millimeter(length: Str) -> i128 {
-  (before, after) = (length.strip_suffix("mm") else panic("expected millimeters")).cut('.')
-  i128(number(before)) * 1_000_000 + number((after else "").pad_end(6, '0'))
-}
-
-// Reads path data such as "M1,2 L3,4 L5,6 Z", in which every polygon has to be closed.
-fn read_polygons(path: Str) -> List<List<Point>> {
-  var polygons = List<List<Point>>(), corners = List<Point>()
-  for word in path.words() {
-    if word == "Z" {
-      polygons.push(replace(edit corners, []))
-    } else {
-      expect word[..1] == if corners.is_empty() { "M" } else { "L" }
-      (x, some(y)) = word[1..].cut(',') else panic("expected x,y")
-      corners.push(Point { x: number(x), y: number(y) })
-    }
-  }
-
-  expect corners.is_empty()
-  polygons
-}
-
-// Checks that the SVG shows the job's own drawings with their left edges at `lefts`, at full size.
-fn check_drawing(svg: Str, job: Job, unit: Unit, board_width: Int, lefts: [Int]) {
-  names = job.text.char_list().filter(name => name != ' ')
-  heights =
-    names.flat_map(name => job.drawings[name].flat_map(corners => corners.map(p => p.y))).sorted()
-  page_top = heights[heights.size - 1] + job.rules.margin
-  page_height = page_top - heights[0] + job.rules.margin
-
-  check_page(svg, unit, board_width, page_height)
-  check_letters(svg, job, lefts.map(left => (left, page_top)))
-}
-
-fn check_page(svg: Str, unit: Unit, width: Int, height: Int) {
-  opening = svg.cut_text("<path").0
-  expect attribute(opening, "viewBox") == "0 0 {width} {height}"
-  for (side, length) in [("width", width), ("height", height)] {
-    expect millionths_of_a_millimeter(attribute(opening, side)) == i128(length) * unit.millionths
+    expect listed.rows[at] == cells
   }
 }
 
-// Each place is a letter's left edge and its baseline.
-fn check_letters(svg: Str, job: Job, places: [(Int, Int)]) {
-  names = job.text.char_list().filter(name => name != ' ' and name != '\n')
-  elements = svg.split_text("<path").list()
-  expect elements.size == names.size + 1
-  for at, name in names {
-    (drawn, (left, baseline)) = (job.drawings[name], places[at])
-    shift = left - drawn.flat_map(corners => corners.map(p => p.x)).sorted()[0]
-    expect attribute(elements[at + 1], "aria-label") == "{name}".replace("<", "&lt;")
-    expect read_polygons(attribute(elements[at + 1], "d"))
-      == drawn.map(corners => corners.map(p => Point { x: p.x + shift, y: baseline - p.y }))
+// Returns the line's drawings as an SVG has to show them, with their left edges at `lefts`.
+fn outlines_at(line: Job, lefts: [Int], baseline: Int) -> List<Outline> {
+  var outlines = List<Outline>()
+  for at, name in letter_names(line) {
+    drawn = line.drawings[name]
+    shift = lefts[at] - drawn.flat_map(corners => corners.map(p => p.x)).sorted()[0]
+    outlines.push(Outline {
+      label: "{name}".replace("<", "&lt;"),
+      polygons: drawn.map(corners => corners.map(p => Point { x: p.x + shift, y: baseline - p.y })),
+    })
   }
+
+  outlines
 }
 
 test "a random job's refusal, table and layout all agree with the model" (seed: u64)
     with scenarios {
-  with_font(half_mm_font, () => {
-    var rng = random.new(seed)
-    job = random_job(edit rng, reach: 12, may_overlap: false)
-    (line, unit) = (model.line(job), units[rng.below(units.size)])
-    least = line.least_width()
+  var rng = random.new(seed)
+  job = random_job(edit rng, reach: 12, may_overlap: false)
+  (line, unit) = (model.line(job), units[rng.below(units.size)])
+  least = line.least_width()
+  width = least + max(rng.between(-10, 50), 0)
+  with_job(job, unit, () => {
     if least > 1 {
-      expect job.run(unit, least - 1) == too_narrow(least, board: least - 1)
+      expect job.run(Request { width: least - 1 }) == too_narrow(least, board: least - 1)
     }
 
-    board_width = least + max(rng.between(-10, 50), 0)
-    lefts = check_table(job.run(unit, board_width).stdout, job, unit, board_width)
-    expect lefts == line.even_positions(board_width, job.rules.depth)
-    check_drawing(read_file("sign.svg") else "", job, unit, board_width, lefts)
+    expect check_sign(job, unit, Request { width }).lefts[0]
+      == line.even_positions(width, job.rules.depth)
   })
 }
 
 // These jobs are too large for the model to slide a unit at a time, so it starts from the table.
 fn check_large_job(job: Job, unit: Unit, spare: Int) {
-  needed = size_needed(job.run(unit, 1))
-  expect job.run(unit, needed - 1).exit_code == 1
+  with_job(job, unit, () => {
+    needed = size_needed(job.run(Request { width: 1 }))
+    expect job.run(Request { width: needed - 1 }).exit_code == 1
 
-  board_width = min(needed + spare, widest_board)
-  lefts = check_table(job.run(unit, board_width).stdout, job, unit, board_width)
-  check_drawing(read_file("sign.svg") else "", job, unit, board_width, lefts)
-
-  (letters, spaces) = model.letters_and_spaces(job)
-  for j in 0..letters.size {
-    for i in 0..j {
-      step = lefts[j] - lefts[i] - spaces[i + 1..j + 1].sum()
-      expect not are_too_close(letters[i], letters[j], step, job.rules.minimum)
+    lefts = check_sign(job, unit, Request { width: min(needed + spare, widest_board) }).lefts[0]
+    (letters, spaces) = model.letters_and_spaces(job)
+    for j in 0..letters.size {
+      for i in 0..j {
+        step = lefts[j] - lefts[i] - spaces[i + 1..j + 1].sum()
+        expect not are_too_close(letters[i], letters[j], step, job.rules.minimum)
+      }
     }
-  }
+  })
 }
-
-const widest_board = 50_000_000_000_000
 
 test "the table and the layout are exact for random jobs of the largest size" (seed: u64)
     with scenarios {
-  with_font(half_mm_font, () => {
-    var rng = random.new(seed)
-    job = random_job(edit rng, reach: max_length, may_overlap: false)
-    spare = [0, rng.below(10 * max_length), widest_board][rng.below(3)]
-    check_large_job(job, units[rng.below(units.size)], spare)
-  })
+  var rng = random.new(seed)
+  job = random_job(edit rng, reach: max_length, may_overlap: false)
+  spare = [0, rng.below(10 * max_length), widest_board][rng.below(3)]
+  check_large_job(job, units[rng.below(units.size)], spare)
 }
 
 test "the table and the layout are exact when every length is at its limit" with scenarios {
@@ -411,23 +427,21 @@ test "the table and the layout are exact when every length is at its limit" with
     kerns: each(Map<Text, Int>(), Map.of_pairs([("AV", -n), ("AA", n), ("VV", n)])),
   }
 
-  (unit, spare) = (units[each(0..units.size)], each(0, 1, widest_board))
-  with_font(half_mm_font, () => check_large_job(job, unit, spare))
+  check_large_job(job, units[each(0..units.size)], spare: each(0, 1, widest_board))
 }
 
 test "random wording is refused just if it uses a letter whose strokes overlap" (seed: u64)
     with scenarios {
-  with_font(half_mm_font, () => {
-    var rng = random.new(seed)
-    var job = random_job(edit rng, reach: 12)
-    for name in job.drawings.keys() {
-      if rng.chance(0.7) { job.drawings[name] = random_strokes(edit rng) }
-    }
+  var rng = random.new(seed)
+  var job = random_job(edit rng, reach: 12)
+  for name in job.drawings.keys() {
+    if rng.chance(0.7) { job.drawings[name] = random_strokes(edit rng) }
+  }
 
-    used = Set.of(job.text.char_list()).keys().filter(name => name != ' ')
-    overlapping = used.filter(name => strokes_overlap(job.drawings[name]))
+  overlapping = Set.of(letter_names(job)).keys().filter(name => strokes_overlap(job.drawings[name]))
+  with_job(job, units[0], () => {
     write_file("sign.svg", "earlier")
-    outcome = job.run(units[0], widest_board)
+    outcome = job.run(Request { width: widest_board })
     if overlapping.is_empty() {
       expect outcome.exit_code == 0 and read_file("sign.svg") != "earlier"
     } else {
@@ -438,116 +452,78 @@ test "random wording is refused just if it uses a letter whose strokes overlap" 
 }
 
 test "no letter is saved with a part of its outline cut away" (seed: u64) with scenarios {
-  with_font(half_mm_font, () => {
-    var rng = random.new(seed)
-    drawn = if rng.chance(0.5) { random_nest(edit rng) } else { random_strokes(edit rng) }
-    job = Job {
-      drawings: Map.of_pairs([('a', drawn)]),
-      text: "a",
-      rules: Rules { margin: 0, minimum: 1, depth: 0, word_space: 0 },
-    }
+  var rng = random.new(seed)
+  drawn = if rng.chance(0.5) { random_nest(edit rng) } else { random_strokes(edit rng) }
+  job = Job {
+    drawings: Map.of_pairs([('a', drawn)]),
+    text: "a",
+    rules: Rules { margin: 0, minimum: 1, depth: 0, word_space: 0 },
+  }
 
-    outcome = job.run(units[0], 2 * max_length)
+  with_job(job, units[0], () => {
+    outcome = job.run(Request { width: 2 * max_length })
     if read_file("sign.svg") is some(svg) {
-      expect fills_its_outline(read_polygons(attribute(svg, "d")))
+      expect fills_its_outline(read_svg(svg).outlines[0].polygons)
     } else {
       expect outcome == overlap_refusal(`"a"`)
     }
   })
 }
 
-fn Job.run_plan(self, unit: Unit, plan: Plan) -> CommandResult {
-  var options = "--align {plan.align.name} --leading {plan.leading}"
-  if plan.gap is some(gap) { options.add(" --gap {gap}") }
-  if plan.height is some(height) { options.add(" --height {height}") }
-  @run(unit, plan.width, options)
-}
-
-// What a sign's tables say.
-data Tables { height: Int, baselines: List<Int>, lefts: List<List<Int>> }
-
-// Runs a sign whose lines get titles, and checks every cell, and the drawing against the tables.
-fn check_sign(job: Job, unit: Unit, plan: Plan) -> Tables {
-  printed = job.run_plan(unit, plan).stdout
-  (parts, lines) = (printed.split_text("\n\n").list(), sign_model.split_lines(job))
-  expect parts.size == lines.size + 1
-
-  height = number(parts[0].words().list()[3].trim_suffix(","))
-  Rules { margin, minimum, depth, .. } = job.rules
-  expect parts[0]
-    == "Width {plan.width}, height {height}, margin {margin}, minimum {minimum}, depth {depth}. "
-      + "One unit is {unit.millimeters} mm."
-
-  var tables = Tables { height, baselines: [], lefts: [] }, places = List<(Int, Int)>()
-  for i, line in lines {
-    rows = parts[i + 1].lines()
-    baseline = number(rows[0].trim_prefix("Line {i + 1}, baseline ").trim_suffix("."))
-    lefts = check_rows(rows[2..], line)
-    places.append(lefts.map(left => (left, baseline)))
-    tables.baselines.push(baseline)
-    tables.lefts.push(lefts)
-  }
-
-  svg = read_file("sign.svg") else ""
-  check_page(svg, unit, plan.width, height)
-  check_letters(svg, job, places)
-  tables
-}
-
 test "a random sign's refusals, tables and layout all agree with the model" (seed: u64)
     with scenarios {
-  with_font(half_mm_font, () => {
-    var rng = random.new(seed)
-    (job, unit) = (random_sign(edit rng, reach: 12), units[rng.below(units.size)])
-    (width, height) = (sign_model.least_width(job), sign_model.least_height(job))
-    needs_height = sign_model.split_lines(job).size == 1 or rng.chance(0.6)
-    plan = Plan {
-      width: width + max(rng.between(-10, 50), 0),
-      height: if needs_height { height + max(rng.between(-5, 30), 0) } else { none },
-      gap: if rng.chance(0.6) { rng.between(0, 12) } else { none },
-      align: Align.all[rng.below(3)],
-      leading: rng.between(1, 40),
-    }
+  var rng = random.new(seed)
+  (job, unit) = (random_sign(edit rng, reach: 12), units[rng.below(units.size)])
+  (width, height) = (sign_model.least_width(job), sign_model.least_height(job))
+  plan = Plan {
+    width: width + max(rng.between(-10, 50), 0),
+    height: if rng.chance(0.7) { height + max(rng.between(-5, 30), 0) } else { none },
+    gap: if rng.chance(0.6) { rng.between(0, 12) } else { none },
+    align: Align.all[rng.below(3)],
+    leading: rng.between(1, 40),
+  }
 
+  request = request_for(plan)
+  with_job(job, unit, () => {
     if width > 1 {
-      expect job.run_plan(unit, Plan { ..plan, width: width - 1, height: 1 })
+      expect job.run(Request { ..request, width: width - 1, height: 1 })
         == too_narrow(width, board: width - 1)
     }
 
     if height > 1 {
-      expect job.run_plan(unit, Plan { ..plan, height: height - 1 })
+      expect job.run(Request { ..request, height: height - 1 })
         == too_low(height, board: height - 1)
     }
 
-    tables = check_sign(job, unit, plan)
-    expect tables.lefts == sign_model.lefts(job, plan)
-    expect (tables.height, tables.baselines) == sign_model.page(job, plan)
+    placed = check_sign(job, unit, request)
+    expect placed.lefts == sign_model.lefts(job, plan)
+    expect (placed.height, placed.baselines) == sign_model.page(job, plan)
   })
 }
 
 // Checks that the letters that were drawn are inside the margins, with each line above the next.
-fn check_room(job: Job, tables: Tables, board_width: Int) {
+fn check_room(job: Job, placed: Placed, board_width: Int) {
   Rules { margin, minimum, .. } = job.rules
   var highest_allowed: Int = margin
   for i, line in sign_model.split_lines(job) {
     var lowest = 0
     for at, letter in model.letters_and_spaces(line).0 {
-      expect margin <= tables.lefts[i][at] <= board_width - margin - letter.width
-      expect tables.baselines[i] - letter.top >= highest_allowed
-      lowest = max(lowest, tables.baselines[i] - letter.bottom)
+      expect margin <= placed.lefts[i][at] <= board_width - margin - letter.width
+      expect placed.baselines[i] - letter.top >= highest_allowed
+      lowest = max(lowest, placed.baselines[i] - letter.bottom)
     }
 
-    expect lowest <= tables.height - margin
+    expect lowest <= placed.height - margin
     highest_allowed = lowest + minimum
   }
 }
 
 test "a random sign of the largest size fits the board that its refusals name" (seed: u64)
     with scenarios {
-  with_font(half_mm_font, () => {
-    var rng = random.new(seed)
-    (job, unit) = (random_sign(edit rng, reach: max_length), units[rng.below(units.size)])
-    var plan = Plan {
+  var rng = random.new(seed)
+  (job, unit) = (random_sign(edit rng, reach: max_length), units[rng.below(units.size)])
+  with_job(job, unit, () => {
+    var request = Request {
       width: 1,
       height: 1,
       gap: if rng.chance(0.5) {
@@ -559,10 +535,10 @@ test "a random sign of the largest size fits the board that its refusals name" (
       leading: [1, max_length][rng.below(2)],
     }
 
-    plan.width = size_needed(job.run_plan(unit, plan))
-    plan.height = size_needed(job.run_plan(unit, plan))
-    if rng.chance(0.5) { plan.width = widest_board }
-    if rng.chance(0.5) { plan.height = widest_board }
-    check_room(job, check_sign(job, unit, plan), plan.width)
+    request.width = size_needed(job.run(request))
+    request.height = size_needed(job.run(request))
+    if rng.chance(0.5) { request.width = widest_board }
+    if rng.chance(0.5) { request.height = widest_board }
+    check_room(job, check_sign(job, unit, request), request.width)
   })
 }
