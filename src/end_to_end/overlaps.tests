@@ -157,3 +157,19 @@ test "a hole may touch an edge at a point, another hole or a seam, and unused le
 
   check_accepted(notch_font, "{text} --width {width}", table_of(width, rows))
 }
+
+test "a C with a line of no width across its mouth is accepted, and spaced as if closed"
+    with scenarios {
+  closed_font = """
+    \{"letters": \{
+      "I": [[[0,0],[16,0],[16,100],[0,100]]],
+      "C": [[[0,0],[66,0],[66,16],[16,16],[16,84],[66,84],[66,16],[66,100],[0,100]]]
+    }}
+    """
+  rows = """
+    I          0     16
+    C         47    113      0     100     31.00  3100.00  3100
+    I        144    160      0     100     31.00  3100.00  3100
+    """
+  check_accepted(closed_font, "ICI --width 160", table_of(160, rows))
+}

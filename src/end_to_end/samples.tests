@@ -1,8 +1,20 @@
 // Whole signs in the sample font.
-import server/scenarios
-import ./command { check_accepted, check_refused, too_low, too_narrow }
+import json { Json }
+import server/scenarios { CommandResult, read_file, run_command }
+import ../main { with_font }
+import ./command { check_accepted, check_refused, refusal, too_low, too_narrow }
 
 const sample_font: [u8] = embed "../../fonts/block.json"
+
+data FontFile is Json { mm_per_unit: F64, letters: Map<Text, List<List<(Int, Int)>>> }
+
+// Returns a font of just these sample letters. Without the comma and the Q, whose tails make them
+// the tallest, the default depth is 16.
+fn sample_letters(names: Str, mm_per_unit: F64 = 1) -> Text {
+  var file = json.decode<FontFile>(sample_font) catch _ { panic("the sample font is valid") }
+  file.letters.retain((name, _) => names.contains(name))
+  json.encode(FontFile { ..file, mm_per_unit })
+}
 
 test "a short word keeps the gap that's wanted" with scenarios {
   tables = """
@@ -279,4 +291,106 @@ test "a kern that goes too far is shown as it was given, beside the true gap" wi
 
     """
   check_accepted(sample_font, "HIH --width 200 --minimum 5 --gap 39 --kern HI=-60", tables)
+}
+
+test "each of two spaces adds a word space, in units of half a millimeter" with scenarios {
+  tables = """
+    Width 800, margin 20, minimum 4, depth 30. One unit is 0.5 mm.
+
+    Letter  Left  Right  Space  Height  Mean gap      Area  Exact area
+    C         20     86
+    A        118    202      0     100     57.60   5760.47  97928/17
+    F        243    299      0     100     57.76   5776.47  98200/17
+    E        335    393      0     100     57.36   5736.00  5736
+    B        484    550     50     100    107.56  10756.00  10756
+    A        587    671      0     100     57.51   5750.67  9632379/1675
+    R        712    780      0     100     57.76   5776.47  98200/17
+
+    """
+  check_accepted(
+    sample_letters("CAFEBR", mm_per_unit: 0.5),
+    "'CAFE  BAR' --width 800 --margin 20 --minimum 4 --depth 30 --space 25",
+    tables,
+  )
+}
+
+test "marks that share no height have no area, and are spaced by their boxes" with scenarios {
+  tables = """
+    Width 260, margin 0, minimum 5, depth 16. One unit is 1 mm.
+
+    Letter  Left  Right  Space  Height  Mean gap     Area  Exact area
+    H          0     68
+    I        101    117      0     100     33.00  3300.00  3300
+    .        149    165      0      16     32.00   512.00  512
+    '        197    213      0       0     32.00     0.00  0
+    I        244    260      0      32     32.50  1040.00  1040
+
+    """
+  check_accepted(sample_letters("HI.'"), "\"HI.'I\" --width 260 --minimum 5", tables)
+}
+
+test "an area is below zero where a tight board pushes a hyphen into a C" with scenarios {
+  tables = """
+    Width 137, margin 0, minimum 2, depth 19. One unit is 1 mm.
+
+    Letter  Left  Right  Space  Height  Mean gap     Area  Exact area
+    C          0     66
+    -         33     67      0      16    -14.00  -224.00  -224
+    D         69    137      0      16      2.00    32.00  32
+
+    """
+  check_accepted(sample_letters("C-D"), "C-D --width 137 --minimum 2 --depth 19", tables)
+}
+
+test "wording that begins with a hyphen is spaced like any other" with scenarios {
+  tables = """
+    Width 300, margin 0, minimum 1, depth 16. One unit is 1 mm.
+
+    Letter  Left  Right  Space  Height  Mean gap     Area  Exact area
+    -          0     34
+    A        108    192      0      16     88.96  1423.36  35584/25
+    -        266    300      0      16     88.96  1423.36  35584/25
+
+    """
+  with_font(sample_letters("-A"), () => {
+    expect run_command("font.json --width 300 -o sign.svg -- -A-")
+      == CommandResult { stdout: tables }
+  })
+}
+
+test "a negative kern does nothing where the letters' order holds the gap open" with scenarios {
+  tables = """
+    Width 700, margin 0, minimum 5, depth 16. One unit is 1 mm.
+
+    Letter  Left  Right  Space  Height  Mean gap     Area  Exact area
+    B        182    248
+    I        269    285      0     100     25.51  2551.00  2551
+    L        310    366      0     100     25.00  2500.00  2500
+    L        378    434      0     100     25.44  2544.00  2544
+    '        419    435    -15      32     26.50   848.00  848
+    S        455    517      0      32     25.50   816.00  816
+
+    """
+  check_accepted(
+    sample_letters("BILS'"),
+    "\"BILL'S\" --width 700 --minimum 5 --gap 25 --kern \"L'=-15\"",
+    tables,
+  )
+}
+
+test "missing letters are named once each, in order, ahead of a narrow board" with scenarios {
+  check_refused(
+    sample_letters("CAFE"),
+    "'CAFÉ 24\nÉCAFE 7' --width 10",
+    refusal(2, `the font has no "É", "2", "4", "7"`),
+  )
+}
+
+test "a sign that fits isn't saved over its font" with scenarios {
+  letters = sample_letters("CAFE")
+  with_font(letters, () => {
+    expect run_command("font.json CAFE --width 400 -o ./font.json")
+      == refusal(2, "--out would overwrite the font")
+    expect read_file("font.json") == letters
+  })
 }
