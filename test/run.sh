@@ -4,29 +4,37 @@ set -eu
 
 font="$(dirname "$0")/../fonts/block.json"
 
+layout_checksum() { if test -e sign.svg; then cksum sign.svg; else echo "no layout"; fi; }
+
+# Takes an exit code, a message and the program's arguments. Checks that the run is refused with
+# those, prints no table, and neither makes a layout nor changes the last one.
+expect_refusal() {
+  expected_code=$1 message=$2
+  shift 2
+  earlier=$(layout_checksum)
+  code=0
+  "$PROGRAM" "$@" -o sign.svg > table 2> refusal || code=$?
+  test "$code" = "$expected_code"
+  test "$(cat refusal)" = "signspace: $message"
+  test ! -s table
+  test "$(layout_checksum)" = "$earlier"
+}
+
 # Asks how wide a board the wording needs, and checks that it fits that one and no narrower.
 fit_tightly() {
   rm -f sign.svg
   needed=$("$PROGRAM" "$@" --width 1 -o sign.svg 2>&1 | sed 's/.*needs a width of \([0-9]*\),.*/\1/')
-  code=0
-  "$PROGRAM" "$@" --width $((needed - 1)) -o sign.svg 2> refusal || code=$?
-  test "$code" = 1
-  test ! -e sign.svg
+  expect_refusal 1 "the wording needs a width of $needed, but the board's is $((needed - 1))" \
+    "$@" --width $((needed - 1))
   "$PROGRAM" "$@" --width "$needed" -o sign.svg > table
   test "$(tail -n 1 table | awk '{ print $3 }')" = "$needed"
 }
 
 expect_letters() { test "$(grep -c '<path' sign.svg)" = "$1"; }
 
-# Checks that the font's O is refused, with no table, and that the last layout is left alone.
+# Checks that the font's O is refused.
 expect_overlap() {
-  cp sign.svg earlier.svg
-  code=0
-  "$PROGRAM" "$1" OO --width 1000000000 -o sign.svg > table 2> refusal || code=$?
-  test "$code" = 2
-  test ! -s table
-  test "$(cat refusal)" = 'signspace: strokes overlap in "O": merge them into one outline'
-  cmp sign.svg earlier.svg
+  expect_refusal 2 'strokes overlap in "O": merge them into one outline' "$1" OO --width 1000000000
 }
 
 echo "every letter of the sample font"
@@ -117,14 +125,9 @@ test "$(grep -c '^Line' table)" = 200
 echo "40,000 lines of the tallest letter, on the lowest board that takes them"
 echo '{"letters": {"I": [[[0, -100000000], [1, -100000000], [1, 100000000]]]}}' > tall.json
 lines=$(awk 'BEGIN { for (i = 0; i < 40000; i++) print "I" }')
-set -- tall.json "$lines" --width 200000001 --margin 100000000 --minimum 100000000 -o sign.svg
-cp sign.svg earlier.svg
-code=0
-"$PROGRAM" "$@" --height 12000099999999 > table 2> refusal || code=$?
-test "$code" = 1
-test ! -s table
-grep -q 'needs a height of 12000100000000,' refusal
-cmp sign.svg earlier.svg
-"$PROGRAM" "$@" --height 12000100000000 > table
+set -- tall.json "$lines" --width 200000001 --margin 100000000 --minimum 100000000
+expect_refusal 1 "the wording needs a height of 12000100000000, but the board's is 12000099999999" \
+  "$@" --height 12000099999999
+"$PROGRAM" "$@" --height 12000100000000 -o sign.svg > table
 expect_letters 40000
 grep -q '^Line 40000, baseline 11999900000000\.$' table
