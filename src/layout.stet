@@ -1,4 +1,7 @@
 // Sets one line of the wording across the board.
+//
+// A function named spec_x says for the claims what x works out. The two are written separately on
+// purpose, so that one slip can't change both.
 part proofs/layout
 
 import ./clearance { closest_step, is_clear_at }
@@ -50,7 +53,7 @@ pub type Layout {
 
   // No word space is squeezed, nor is any room that kerns add: with those taken out, the letters
   // would still be clear of each other and in order.
-  claim keeps_spaces(@wording, @rules, @positions)
+  claim keeps_clearances(@wording, @rules, @positions)
 
   // The gaps are even: no other way to fit the letters in the same length improves on any of them
   // for free.
@@ -76,9 +79,9 @@ spec fn is_no_evener(
           step_at(other, cut) < step_at(positions, cut)
             and is_at_most(
               gaps[cut].mean_at_zero,
-              step_at(other, cut) - added_room(wording, rules, cut),
+              step_at(other, cut) - spec_space_or_kern(wording, rules, cut),
               gaps[wider].mean_at_zero,
-              step_at(positions, wider) - added_room(wording, rules, wider),
+              step_at(positions, wider) - spec_space_or_kern(wording, rules, wider),
             )
         }
       }
@@ -95,7 +98,8 @@ spec fn length_of(wording: Wording, positions: [Int]) -> Int {
 
 // Says that these positions would do for the wording, evenly spaced or not.
 spec fn would_fit(wording: Wording, rules: Rules, board_width: Int, positions: [Int]) -> Bool {
-  keeps_margins(wording, rules, board_width, positions) and keeps_spaces(wording, rules, positions)
+  keeps_margins(wording, rules, board_width, positions)
+    and keeps_clearances(wording, rules, positions)
 }
 
 spec fn keeps_margins(wording: Wording, rules: Rules, board_width: Int, positions: [Int]) -> Bool {
@@ -104,35 +108,38 @@ spec fn keeps_margins(wording: Wording, rules: Rules, board_width: Int, position
   }
 }
 
-spec fn keeps_spaces(wording: Wording, rules: Rules, positions: [Int]) -> Bool {
+// Says that every two letters keep the minimum and their order, with room to spare for the word
+// spaces between them, and for their kerns if those add up to more than zero.
+spec fn keeps_clearances(wording: Wording, rules: Rules, positions: [Int]) -> Bool {
   positions.size == wording.slots.size and every j in 0..positions.size {
     every i in 0..j {
       may_follow(
         wording.letter(i),
         wording.letter(j),
-        positions[j] - positions[i] - reserved_room(wording, rules, i, j),
+        positions[j] - positions[i] - spec_room_to_reserve(wording, rules, i, j),
         rules.minimum,
       )
     }
   }
 }
 
-spec fn room_for_spaces(wording: Wording, rules: Rules, earlier: Int, later: Int) -> Int {
+spec fn spec_room_for_spaces(wording: Wording, rules: Rules, earlier: Int, later: Int) -> Int {
   (wording.slots[later].spaces - wording.slots[earlier].spaces) * rules.word_space
 }
 
-spec fn total_kerning(wording: Wording, earlier: Int, later: Int) -> Int {
+spec fn spec_kerning_between(wording: Wording, earlier: Int, later: Int) -> Int {
   wording.slots[later].kerning - wording.slots[earlier].kerning
 }
 
 // What comes on top of an even gap.
-spec fn added_room(wording: Wording, rules: Rules, gap: Int) -> Int {
-  room_for_spaces(wording, rules, gap, gap + 1) + total_kerning(wording, gap, gap + 1)
+spec fn spec_space_or_kern(wording: Wording, rules: Rules, gap: Int) -> Int {
+  spec_room_for_spaces(wording, rules, gap, gap + 1) + spec_kerning_between(wording, gap, gap + 1)
 }
 
 // What comes on top of the least step between two letters.
-spec fn reserved_room(wording: Wording, rules: Rules, earlier: Int, later: Int) -> Int {
-  room_for_spaces(wording, rules, earlier, later) + max(total_kerning(wording, earlier, later), 0)
+spec fn spec_room_to_reserve(wording: Wording, rules: Rules, earlier: Int, later: Int) -> Int {
+  spec_room_for_spaces(wording, rules, earlier, later)
+    + max(spec_kerning_between(wording, earlier, later), 0)
 }
 
 spec fn may_follow(first: Letter, second: Letter, step: Int, minimum: Int) -> Bool {
@@ -146,7 +153,7 @@ spec fn in_order(first: Letter, second: Letter, step: Int) -> Bool {
 // A gap's mean width, less any word space or kern. It's rounded down, which changes no comparison
 // with a whole gap.
 spec fn whole_mean(wording: Wording, rules: Rules, gaps: [Gap], i: Int, step: Int) -> Int {
-  floor_of(gaps[i].mean_at_zero) + step - added_room(wording, rules, i)
+  floor_of(gaps[i].mean_at_zero) + step - spec_space_or_kern(wording, rules, i)
 }
 
 spec fn has_gaps_of(
@@ -298,7 +305,7 @@ fn spread(
 ) -> List<Int> {
   proved require are_safe(row, wording, rules), gaps.size == wording.slots.size - 1
   proved require left >= 0, row.least_span() <= span
-  claim row.allow(result) and keeps_spaces(wording, rules, result)
+  claim row.allow(result) and keeps_clearances(wording, rules, result)
   claim every i in 0..result.size {
     left <= result[i] and result[i] + wording.letter(i).width <= right_end(wording, result)
   }
@@ -320,7 +327,7 @@ fn spread(
 // A word space or a kern comes on top of an even gap, so it's left out of the width that's evened.
 fn means_to_even(wording: Wording, rules: Rules, gaps: [Gap]) -> List<Fraction> {
   proved require gaps.size == wording.slots.size - 1
-  claim leave_out_spaces(result, wording, rules, gaps)
+  claim leave_out_spaces_and_kerns(result, wording, rules, gaps)
 
   List.filled_by(gaps.size, i => gaps[i].mean_width(-space_or_kern(wording, rules, i)))
 }
@@ -330,21 +337,21 @@ fn needed_width(wording: Wording, rules: Rules, row: Clearances) -> Int {
 }
 
 pub fn space_or_kern(wording: Wording, rules: Rules, gap: Int) -> Int {
-  claim result == added_room(wording, rules, gap)
+  claim result == spec_space_or_kern(wording, rules, gap)
 
-  word_space(wording, rules, gap, gap + 1) + wording.kerning_between(gap, gap + 1)
+  room_for_spaces(wording, rules, gap, gap + 1) + wording.kerning_between(gap, gap + 1)
 }
 
 // Kerns can add to the least step between two letters, but never take from it. If they did, letters
 // could come closer than the minimum or change places.
 fn room_to_reserve(wording: Wording, rules: Rules, earlier: Int, later: Int) -> Int {
-  claim result >= 0 and result == reserved_room(wording, rules, earlier, later)
+  claim result >= 0 and result == spec_room_to_reserve(wording, rules, earlier, later)
 
-  word_space(wording, rules, earlier, later) + max(wording.kerning_between(earlier, later), 0)
+  room_for_spaces(wording, rules, earlier, later) + max(wording.kerning_between(earlier, later), 0)
 }
 
-fn word_space(wording: Wording, rules: Rules, earlier: Int, later: Int) -> Int {
-  claim result >= 0 and result == room_for_spaces(wording, rules, earlier, later)
+fn room_for_spaces(wording: Wording, rules: Rules, earlier: Int, later: Int) -> Int {
+  claim result >= 0 and result == spec_room_for_spaces(wording, rules, earlier, later)
 
   wording.spaces_between(earlier, later) * rules.word_space
 }

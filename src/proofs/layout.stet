@@ -11,11 +11,11 @@ spec fn is_safe_from(first: Letter, second: Letter, least: Int, minimum: Int) ->
 spec fn are_safe(row: Clearances, wording: Wording, rules: Rules) -> Bool {
   row.behind.size == wording.slots.size and every j in 0..wording.slots.size {
     every i in 0..j {
-      reserved_room(wording, rules, i, j) >= 0
+      spec_room_to_reserve(wording, rules, i, j) >= 0
         and is_safe_from(
           wording.letter(i),
           wording.letter(j),
-          row.behind[j][i] - reserved_room(wording, rules, i, j),
+          row.behind[j][i] - spec_room_to_reserve(wording, rules, i, j),
           rules.minimum,
         )
     }
@@ -25,7 +25,7 @@ spec fn are_safe(row: Clearances, wording: Wording, rules: Rules) -> Bool {
 proof fn allowed_is_safe(wording: Wording, rules: Rules, row: Clearances, positions: [Int]) {
   require are_safe(row, wording, rules), row.allow(positions)
   require every position in positions { 0 <= position <= Int.max_value() }
-  claim keeps_spaces(wording, rules, positions)
+  claim keeps_clearances(wording, rules, positions)
   claim every j in 0..positions.size {
     every i in 0..j {
       may_follow(wording.letter(i), wording.letter(j), positions[j] - positions[i], rules.minimum)
@@ -45,7 +45,7 @@ spec fn are_tight(row: Clearances, wording: Wording, rules: Rules) -> Bool {
       is_barred_below(
         wording.letter(i),
         wording.letter(j),
-        row.behind[j][i] - reserved_room(wording, rules, i, j),
+        row.behind[j][i] - spec_room_to_reserve(wording, rules, i, j),
         rules.minimum,
       )
     }
@@ -59,9 +59,14 @@ proof fn what_fits_is_allowed(wording: Wording, rules: Rules, row: Clearances) {
   }
 }
 
-spec fn leave_out_spaces(means: [Fraction], wording: Wording, rules: Rules, gaps: [Gap]) -> Bool {
+spec fn leave_out_spaces_and_kerns(
+  means: [Fraction],
+  wording: Wording,
+  rules: Rules,
+  gaps: [Gap],
+) -> Bool {
   means.size == gaps.size == wording.slots.size - 1 and every i in 0..gaps.size {
-    means[i].is_sum(gaps[i].mean_at_zero, -added_room(wording, rules, i))
+    means[i].is_sum(gaps[i].mean_at_zero, -spec_space_or_kern(wording, rules, i))
   }
 }
 
@@ -76,7 +81,7 @@ proof fn even_row_is_even_line(
   positions: [Int],
 ) {
   require row.behind.size == wording.slots.size
-  require leave_out_spaces(means, wording, rules, gaps),
+  require leave_out_spaces_and_kerns(means, wording, rules, gaps),
     positions.size == offsets.size == gaps.size + 1
   require every i in 0..offsets.size { positions[i] == positions[0] + offsets[i] }
   require gaps.size == 0 or every other: List<Int> {
@@ -92,9 +97,9 @@ proof fn even_row_is_even_line(
         if is_at_most(means[cut], step_at(other, cut), means[wider], step_at(offsets, wider)) {
           is_at_most(
             gaps[cut].mean_at_zero,
-            step_at(other, cut) - added_room(wording, rules, cut),
+            step_at(other, cut) - spec_space_or_kern(wording, rules, cut),
             gaps[wider].mean_at_zero,
-            step_at(positions, wider) - added_room(wording, rules, wider),
+            step_at(positions, wider) - spec_space_or_kern(wording, rules, wider),
           )
         }
       }
@@ -102,11 +107,11 @@ proof fn even_row_is_even_line(
       compare_sums(
         means[cut],
         gaps[cut].mean_at_zero,
-        -added_room(wording, rules, cut),
+        -spec_space_or_kern(wording, rules, cut),
         step_at(other, cut),
         means[wider],
         gaps[wider].mean_at_zero,
-        -added_room(wording, rules, wider),
+        -spec_space_or_kern(wording, rules, wider),
         step_at(offsets, wider),
       )
     }
@@ -171,9 +176,9 @@ proof fn even_gaps_reach(
     every wider in 0..gaps.size {
       if is_at_most(
         gaps[cut].mean_at_zero,
-        step_at(other, cut) - added_room(wording, rules, cut),
+        step_at(other, cut) - spec_space_or_kern(wording, rules, cut),
         gaps[wider].mean_at_zero,
-        step_at(positions, wider) - added_room(wording, rules, wider),
+        step_at(positions, wider) - spec_space_or_kern(wording, rules, wider),
       ) {
         whole_mean(wording, rules, gaps, wider, step_at(positions, wider)) >= gap
       }
@@ -181,9 +186,9 @@ proof fn even_gaps_reach(
   } by {
     floors_keep_order(
       gaps[cut].mean_at_zero,
-      step_at(other, cut) - added_room(wording, rules, cut),
+      step_at(other, cut) - spec_space_or_kern(wording, rules, cut),
       gaps[wider].mean_at_zero,
-      step_at(positions, wider) - added_room(wording, rules, wider),
+      step_at(positions, wider) - spec_space_or_kern(wording, rules, wider),
     )
   }
 }
