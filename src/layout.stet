@@ -200,7 +200,8 @@ pub spec fn least_width(wording: Wording, rules: Rules) -> Int {
   needed_width(wording, rules, clearances(wording, rules))
 }
 
-// Spreads the line from margin to margin.
+// Spreads the line from margin to margin. A single letter can't be spread, so it stays at the left
+// margin until `close_up` aligns it.
 pub fn fit(wording: Wording, rules: Rules, board_width: Int) -> Layout {
   spec least = least_width(wording, rules)
   claim if board_width < least { fails TooWide { needed } and needed == least } else { succeeds }
@@ -218,15 +219,10 @@ pub fn fit(wording: Wording, rules: Rules, board_width: Int) -> Layout {
       and result.board_width == board_width
   }
 
-  // The line runs from margin to margin.
+  // The line starts at one margin, and runs to the other unless it's a single letter.
+  claim if succeeds { result.positions[0] == rules.margin }
   claim if succeeds and result.positions.size > 1 {
-    result.positions[0] == rules.margin
-      and right_end(wording, result.positions) == board_width - rules.margin
-  }
-
-  // A single letter is centered, rounding to the left.
-  claim if succeeds and result.positions.size == 1 {
-    0 <= (board_width - right_end(wording, result.positions)) - result.positions[0] <= 1
+    right_end(wording, result.positions) == board_width - rules.margin
   }
 
   row = clearances(wording, rules)
@@ -236,8 +232,7 @@ pub fn fit(wording: Wording, rules: Rules, board_width: Int) -> Layout {
 
   gaps = measure_gaps(wording, rules.depth)
   span = board_width - 2 * rules.margin - wording.last_letter().width
-  indent = if gaps.is_empty() { span / 2 } else { 0 }
-  positions = spread(wording, rules, row, gaps, rules.margin + indent, span)
+  positions = spread(wording, rules, row, gaps, rules.margin, span)
   Layout { wording, rules, board_width, positions, gaps, row }
 }
 

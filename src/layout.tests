@@ -40,8 +40,9 @@ test "the margins count toward the width that's needed" {
   expect positions("II", 1, Rules { ..usual, margin: 3 }) fails TooWide { needed: 12 }
 }
 
-test "a single letter is centered" {
-  expect positions("A", 21) == [5]
+test "a single letter stays at the left margin until it's aligned" {
+  expect positions("A", 21, Rules { ..usual, margin: 3 }) == [3]
+  expect closed_up("A", 21, 0, :center) == [5]
   expect positions("A", 9) fails TooWide { needed: 10 }
 }
 
@@ -113,8 +114,11 @@ test "drawn letters stand where handing out one unit at a time puts them" (seed:
   (spelled, line) = (job.spell(), model.line(job))
   for spare in [0, rng.between(1, 9), rng.between(10, 99)] {
     board_width = line.least_width() + spare
-    expect fit(spelled, job.rules, board_width).positions
-      == line.even_positions(board_width, job.rules.depth)
+    var fitted = fit(spelled, job.rules, board_width)
+
+    // The model centers a single letter, as the command does by default.
+    if fitted.gaps.is_empty() { fitted.close_up(0, :center) }
+    expect fitted.positions == line.even_positions(board_width, job.rules.depth)
   }
 }
 
