@@ -131,9 +131,9 @@ spec fn spec_kerning_between(wording: Wording, earlier: Int, later: Int) -> Int 
   wording.slots[later].kerning - wording.slots[earlier].kerning
 }
 
-// What comes on top of an even gap.
-spec fn spec_space_or_kern(wording: Wording, rules: Rules, gap: Int) -> Int {
-  spec_room_for_spaces(wording, rules, gap, gap + 1) + spec_kerning_between(wording, gap, gap + 1)
+// What comes on top of an even gap, after the letter at this index.
+spec fn spec_space_or_kern(wording: Wording, rules: Rules, at: Int) -> Int {
+  spec_room_for_spaces(wording, rules, at, at + 1) + spec_kerning_between(wording, at, at + 1)
 }
 
 // What comes on top of the least step between two letters.
@@ -161,23 +161,23 @@ spec fn has_gaps_of(
   rules: Rules,
   gaps: [Gap],
   positions: [Int],
-  gap: Int,
+  mean_gap: Int,
 ) -> Bool {
   positions.size == wording.slots.size == gaps.size + 1 and every i in 0..gaps.size {
-    whole_mean(wording, rules, gaps, i, step_at(positions, i)) >= gap
+    whole_mean(wording, rules, gaps, i, step_at(positions, i)) >= mean_gap
   }
 }
 
-// Says that no mean gap, less any word space or kern, is below `gap`.
-pub spec fn Layout.reaches(self, gap: Int) -> Bool {
-  has_gaps_of(@wording, @rules, @gaps, @positions, gap)
+// Says that no mean gap, less any word space or kern, is below `mean_gap`.
+pub spec fn Layout.reaches(self, mean_gap: Int) -> Bool {
+  has_gaps_of(@wording, @rules, @gaps, @positions, mean_gap)
 }
 
-// Says that there's no way to set the line in this length with no mean gap below `gap`.
-pub spec fn Layout.cannot_take(self, gap: Int, length: Int) -> Bool {
+// Says that there's no way to set the line in this length with no mean gap below `mean_gap`.
+pub spec fn Layout.cannot_take(self, mean_gap: Int, length: Int) -> Bool {
   every other: List<Int> {
     if would_fit(@wording, @rules, length + 2 * @rules.margin, other) {
-      not has_gaps_of(@wording, @rules, @gaps, other, gap)
+      not has_gaps_of(@wording, @rules, @gaps, other, mean_gap)
     }
   }
 }
@@ -241,31 +241,31 @@ pub fn fit(wording: Wording, rules: Rules, board_width: Int) -> Layout {
 // more.
 pub fn Layout.narrowest_gap(self) -> Int? {
   claim (result is none) == (@positions.size == 1)
-  claim if result is some(gap) { @reaches(gap) and not @reaches(gap + 1) }
+  claim if result is some(mean_gap) { @reaches(mean_gap) and not @reaches(mean_gap + 1) }
 
   means = @whole_means_at_zero()
   List.filled_by(means.size, i => means[i] + @positions[i + 1] - @positions[i]).min()
 }
 
 // Shortens the line to the least length in which every mean gap, less any word space or kern, is
-// at least `gap`.
-pub fn Layout.close_up(edit self, gap: Int, align: Align) {
-  proved require @reaches(gap)
-  claim @reaches(gap) and @cannot_take(gap, @length() - 1) and @is_aligned(align)
+// at least `mean_gap`.
+pub fn Layout.close_up(edit self, mean_gap: Int, align: Align) {
+  proved require @reaches(mean_gap)
+  claim @reaches(mean_gap) and @cannot_take(mean_gap, @length() - 1) and @is_aligned(align)
   claim identical(@wording, old @wording) and identical(@gaps, old @gaps)
   claim @rules == old @rules and @board_width == old @board_width
 
-  steps = @whole_means_at_zero().map(mean => gap - mean)
+  steps = @whole_means_at_zero().map(mean => mean_gap - mean)
   packed = @row.pack_left(steps)
   span = packed[steps.size]
   proof what_fits_is_allowed(@wording, @rules, @row)
-  proof packed_is_shortest(@wording, @rules, @gaps, @row, gap, steps, packed)
+  proof packed_is_shortest(@wording, @rules, @gaps, @row, mean_gap, steps, packed)
   prove would_fit(@wording, @rules, @board_width, @positions)
 
   spare = @board_width - 2 * @rules.margin - @wording.last_letter().width - span
   prove spare >= 0 and (steps.size > 0 or span == 0)
   positions = spread(@wording, @rules, @row, @gaps, @rules.margin + align.indent(spare), span)
-  proof even_gaps_reach(@wording, @rules, @gaps, positions, packed, gap)
+  proof even_gaps_reach(@wording, @rules, @gaps, positions, packed, mean_gap)
   @positions = positions
 }
 
@@ -331,10 +331,10 @@ fn needed_width(wording: Wording, rules: Rules, row: Clearances) -> Int {
   row.least_span() + wording.last_letter().width + 2 * rules.margin
 }
 
-pub fn space_or_kern(wording: Wording, rules: Rules, gap: Int) -> Int {
-  claim result == spec_space_or_kern(wording, rules, gap)
+pub fn space_or_kern(wording: Wording, rules: Rules, at: Int) -> Int {
+  claim result == spec_space_or_kern(wording, rules, at)
 
-  room_for_spaces(wording, rules, gap, gap + 1) + wording.kerning_between(gap, gap + 1)
+  room_for_spaces(wording, rules, at, at + 1) + wording.kerning_between(at, at + 1)
 }
 
 // Kerns can add to the least step between two letters, but never take from it. If they did, letters

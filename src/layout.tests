@@ -155,9 +155,9 @@ test "a gap is below zero where a tight board needs more of a mouth, and gets sp
   expect fit(spelled, rules, 137 + 16).positions == [0, 49, 85]
 }
 
-fn closed_up(text: Str, board_width: Int, gap: Int, align: Align) -> List<Int> {
+fn closed_up(text: Str, board_width: Int, mean_gap: Int, align: Align) -> List<Int> {
   var line = fit(spell(small_font(), text), Rules { ..usual, margin: 3 }, board_width)
-  line.close_up(gap, align)
+  line.close_up(mean_gap, align)
   line.positions
 }
 

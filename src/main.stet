@@ -58,7 +58,7 @@ fn plan_for(options: Options, typeface: Font) -> Plan {
   Plan {
     width: options.width,
     height: options.height,
-    gap: options.gap,
+    mean_gap: options.gap,
     align: options.align,
     leading: options.leading else (typeface.tallest() * 4 / 3),
   }
@@ -115,7 +115,7 @@ fn run(options: Options) {
     any wording.spell_lines(_, _, _) returned looked_up { identical(looked_up, spelled) }
       and plan.width == options.width
       and plan.height == options.height
-      and plan.gap == options.gap
+      and plan.mean_gap == options.gap
       and plan.align == options.align
       and plan.leading == (options.leading else plan.leading)
       and rules.margin == options.margin

@@ -4,12 +4,12 @@ import ./stacking { Page, TooHigh }
 import ./wording { Extent, Wording }
 
 // What the sign maker asks for, besides the rules that each line keeps.
-pub data Plan { width: Int, height: Int?, gap: Int?, align: Align, leading: Int }
+pub data Plan { width: Int, height: Int?, mean_gap: Int?, align: Align, leading: Int }
 
 pub type Sign {
   pub readonly rules: Rules,
   pub readonly plan: Plan,
-  pub readonly gap: Int,
+  pub readonly mean_gap: Int,
   pub readonly lines: List<Layout>,
   pub readonly page: Page,
 }
@@ -34,12 +34,12 @@ pub type Sign {
   }
 
   // The sign's gap is the one that's wanted, or else a smaller one beyond which some line can't go.
-  claim @gap <= (@plan.gap else @gap)
-  claim @plan.gap == @gap
-    or any line in @lines { line.cannot_take(@gap + 1, line.room()) }
-    or (@plan.gap is none and every line in @lines { line.positions.size == 1 })
+  claim @mean_gap <= (@plan.mean_gap else @mean_gap)
+  claim @plan.mean_gap == @mean_gap
+    or any line in @lines { line.cannot_take(@mean_gap + 1, line.room()) }
+    or (@plan.mean_gap is none and every line in @lines { line.positions.size == 1 })
 
-  claim every line in @lines { is_matched(line, @gap, @plan) }
+  claim every line in @lines { is_matched(line, @mean_gap, @plan) }
 
 // These are how far a letter's highest and lowest points are from the page's top.
 spec fn top_of(line: Layout, baseline: Int, at: Int) -> Int {
@@ -66,13 +66,13 @@ spec fn is_above(
 
 // Says that no mean gap is below the sign's, and that the line is as short as that allows. But if
 // that isn't the gap that's wanted, a line that couldn't take one more fills the board.
-spec fn is_matched(line: Layout, gap: Int, plan: Plan) -> Bool {
-  line.reaches(gap)
+spec fn is_matched(line: Layout, mean_gap: Int, plan: Plan) -> Bool {
+  line.reaches(mean_gap)
     and line.is_aligned(plan.align)
-    and if plan.gap != gap and line.cannot_take(gap + 1, line.room()) {
+    and if plan.mean_gap != mean_gap and line.cannot_take(mean_gap + 1, line.room()) {
       line.length() == line.room()
     } else {
-      line.cannot_take(gap, line.length() - 1)
+      line.cannot_take(mean_gap, line.length() - 1)
     }
 }
 
@@ -106,20 +106,20 @@ pub fn set(wordings: [Wording], rules: Rules, plan: Plan) -> Sign {
   }
 
   var lines = fit_all(wordings, rules, plan.width)
-  gap = common_gap(lines, plan.gap)
+  mean_gap = common_gap(lines, plan.mean_gap)
   spec full = lines
   for i, edit line in lines {
     invariant every k in 0..i {
       sets(lines[k], wordings[k], rules, plan.width)
         and identical(lines[k].gaps, full[k].gaps)
-        and is_matched(lines[k], gap, plan)
+        and is_matched(lines[k], mean_gap, plan)
     }
 
-    match_line(edit line, gap, plan)
+    match_line(edit line, mean_gap, plan)
   }
 
   page = stacking.stack(extents(wordings), rules, plan.leading, plan.height)
-  Sign { rules, plan, gap, lines, page }
+  Sign { rules, plan, mean_gap, lines, page }
 }
 
 fn extents(wordings: [Wording]) -> List<Extent> { wordings.map(line => line.extent()) }
@@ -153,15 +153,15 @@ fn fit_all(wordings: [Wording], rules: Rules, board_width: Int) -> List<Layout> 
   lines
 }
 
-fn match_line(edit line: Layout, gap: Int, plan: Plan) {
-  proved require line.is_full() and line.reaches(gap)
-  claim is_matched(line, gap, plan)
+fn match_line(edit line: Layout, mean_gap: Int, plan: Plan) {
+  proved require line.is_full() and line.reaches(mean_gap)
+  claim is_matched(line, mean_gap, plan)
   claim sets(line, (old line).wording, (old line).rules, (old line).board_width)
     and identical(line.gaps, (old line).gaps)
 
-  proof layout.full_line_takes_what_it_reaches(line, gap + 1)
-  stays_full = plan.gap != gap and line.narrowest_gap() == gap
-  if not stays_full { line.close_up(gap, plan.align) }
+  proof layout.full_line_takes_what_it_reaches(line, mean_gap + 1)
+  stays_full = plan.mean_gap != mean_gap and line.narrowest_gap() == mean_gap
+  if not stays_full { line.close_up(mean_gap, plan.align) }
 }
 
 // Returns the largest gap, up to the one that's wanted, that every line can take. A line that fills
@@ -174,13 +174,15 @@ fn common_gap(full_lines: [Layout], wanted: Int?) -> Int {
     or (wanted is none and every line in full_lines { line.positions.size == 1 })
 
   prove every line in full_lines {
-    every gap: Int { line.cannot_take(gap, line.room()) == not line.reaches(gap) }
+    every mean_gap: Int {
+      line.cannot_take(mean_gap, line.room()) == not line.reaches(mean_gap)
+    }
   } by {
-    layout.full_line_takes_what_it_reaches(line, gap)
+    layout.full_line_takes_what_it_reaches(line, mean_gap)
   }
 
   var limits = full_lines.filter_map(line => line.narrowest_gap())
-  if wanted is some(gap) { limits.push(gap) }
+  if wanted is some(mean_gap) { limits.push(mean_gap) }
 
   // With no limit, every line is a single letter, and any gap will do.
   limits.min() else 0

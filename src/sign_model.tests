@@ -24,12 +24,12 @@ pub fn lefts(job: Job, plan: Plan) -> List<List<Int>> {
 
   // No gap on the board could be twice as wide as it is, until a kern is taken off it.
   largest_kern = job.kerns.values().map(amount => amount.abs()).max() else 0
-  var gap = plan.gap else (2 * plan.width + largest_kern)
-  while any i in 0..lines.size { lines[i].length_at(means[i], gap) > room } { gap -= 1 }
+  var mean_gap = plan.mean_gap else (2 * plan.width + largest_kern)
+  while any i in 0..lines.size { lines[i].length_at(means[i], mean_gap) > room } { mean_gap -= 1 }
 
   List.filled_by(lines.size, i => {
-    is_full = plan.gap != gap and lines[i].length_at(means[i], gap + 1) > room
-    length = if is_full { room } else { lines[i].length_at(means[i], gap) }
+    is_full = plan.mean_gap != mean_gap and lines[i].length_at(means[i], mean_gap + 1) > room
+    length = if is_full { room } else { lines[i].length_at(means[i], mean_gap) }
     start = match plan.align {
       :left => margin
       :center => (plan.width - length) / 2

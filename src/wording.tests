@@ -33,7 +33,7 @@ test "a missing letter is named once across all the lines" {
 // Returns the kern in each gap of each line.
 fn kerns_in(text: Str, values: [Text]) -> List<List<Int>> {
   spell_lines(small_font(), text, kerning.parse(values)).map(line => {
-    List.filled_by(line.slots.size - 1, gap => line.kerning_between(gap, gap + 1))
+    List.filled_by(line.slots.size - 1, at => line.kerning_between(at, at + 1))
   })
 }
 

@@ -49,7 +49,7 @@ fn request_for(plan: Plan) -> Request {
   Request {
     width: plan.width,
     height: plan.height,
-    gap: plan.gap,
+    gap: plan.mean_gap,
     align: plan.align,
     leading: plan.leading,
   }
@@ -261,7 +261,7 @@ test "a random sign's refusals, tables and layout all agree with the model" (see
   plan = Plan {
     width: width + max(rng.between(-10, 50), 0),
     height: if rng.chance(0.7) { height + max(rng.between(-5, 30), 0) } else { none },
-    gap: if rng.chance(0.6) { rng.between(0, 12) } else { none },
+    mean_gap: if rng.chance(0.6) { rng.between(0, 12) } else { none },
     align: Align.all[rng.below(3)],
     leading: rng.between(1, 40),
   }

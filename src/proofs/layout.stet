@@ -140,17 +140,17 @@ proof fn packed_is_shortest(
   rules: Rules,
   gaps: [Gap],
   row: Clearances,
-  gap: Int,
+  mean_gap: Int,
   steps: [Int],
   packed: [Int],
 ) {
   require are_safe(row, wording, rules), are_tight(row, wording, rules)
   require packed.size == wording.slots.size == gaps.size + 1 == steps.size + 1, packed[0] == 0
-  require every i in 0..steps.size { whole_mean(wording, rules, gaps, i, steps[i]) == gap }
+  require every i in 0..steps.size { whole_mean(wording, rules, gaps, i, steps[i]) == mean_gap }
   require every j in 1..packed.size { row.is_held(steps, packed, j, packed[j]) }
   claim every board_width: Int, other: List<Int> {
     if would_fit(wording, rules, board_width, other)
-        and has_gaps_of(wording, rules, gaps, other, gap) {
+        and has_gaps_of(wording, rules, gaps, other, mean_gap) {
       board_width >= right_end(wording, packed) + 2 * rules.margin
     }
   } by {
@@ -166,11 +166,11 @@ proof fn even_gaps_reach(
   gaps: [Gap],
   positions: [Int],
   other: [Int],
-  gap: Int,
+  mean_gap: Int,
 ) {
   require is_no_evener(other, positions, wording, rules, gaps)
-  require has_gaps_of(wording, rules, gaps, other, gap)
-  claim has_gaps_of(wording, rules, gaps, positions, gap)
+  require has_gaps_of(wording, rules, gaps, other, mean_gap)
+  claim has_gaps_of(wording, rules, gaps, positions, mean_gap)
 
   prove every cut in 0..gaps.size {
     every wider in 0..gaps.size {
@@ -180,7 +180,7 @@ proof fn even_gaps_reach(
         gaps[wider].mean_at_zero,
         step_at(positions, wider) - spec_space_or_kern(wording, rules, wider),
       ) {
-        whole_mean(wording, rules, gaps, wider, step_at(positions, wider)) >= gap
+        whole_mean(wording, rules, gaps, wider, step_at(positions, wider)) >= mean_gap
       }
     }
   } by {
@@ -203,16 +203,16 @@ proof fn floors_keep_order(a: Fraction, a_extra: Int, b: Fraction, b_extra: Int)
 }
 
 // A line that fills the board can take just the gaps that it has.
-pub proof fn full_line_takes_what_it_reaches(line: Layout, gap: Int) {
+pub proof fn full_line_takes_what_it_reaches(line: Layout, mean_gap: Int) {
   require line.is_full()
-  claim line.cannot_take(gap, line.room()) == not line.reaches(gap)
+  claim line.cannot_take(mean_gap, line.room()) == not line.reaches(mean_gap)
 
   prove every other: List<Int> {
     if would_fit(line.wording, line.rules, line.room() + 2 * line.rules.margin, other)
-        and has_gaps_of(line.wording, line.rules, line.gaps, other, gap) {
-      line.reaches(gap)
+        and has_gaps_of(line.wording, line.rules, line.gaps, other, mean_gap) {
+      line.reaches(mean_gap)
     }
   } by {
-    even_gaps_reach(line.wording, line.rules, line.gaps, line.positions, other, gap)
+    even_gaps_reach(line.wording, line.rules, line.gaps, line.positions, other, mean_gap)
   }
 }
