@@ -11,7 +11,7 @@ pub fn svg(sign: Sign, mm_per_unit: UnitSize) -> Text {
   for i, line in sign.lines {
     baseline = sign.page.baselines[i]
     for at, left in line.positions {
-      letter = line.wording.letter(at)
+      letter = line.spelled.letter(at)
       outline = letter.polygons.map(corners => closed_path(corners, left, baseline)).join(" ")
       paths.push("  <path fill-rule=\"evenodd\" d=\"{outline}\" aria-label=\"{letter.name}\"/>\n")
     }

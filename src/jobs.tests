@@ -6,7 +6,7 @@ import ./layout { Rules }
 import ./letter { Letter, Point, is_flat, max_length }
 import ./shapes { font_of }
 import ./stroke_model { strokes_overlap }
-import ./wording { Wording }
+import ./wording { SpelledLine }
 
 // The drawings are as the sign maker gives them, before they're moved to x = 0. A kern's key is its
 // two letters.
@@ -95,7 +95,7 @@ fn random_drawing(edit rng: random.Rng, reach: Int, may_overlap: Bool) -> List<L
 
 pub fn Job.font(self) -> Font { font_of(@drawings.map((name, drawn) => Letter(name, drawn))) }
 
-pub fn Job.spell(self) -> Wording {
+pub fn Job.spell(self) -> SpelledLine {
   wording.spell(@font(), @text, kerning.parse(@kerns.map((pair, amount) => "{pair}={amount}")))
 }
 

@@ -82,7 +82,7 @@ fn run(options: Options) {
   // No letter whose strokes overlap is drawn.
   claim before drawing.svg(drawn, _) {
     every line in drawn.lines {
-      every at in 0..line.positions.size { not strokes.overlap(line.wording.letter(at)) }
+      every at in 0..line.positions.size { not strokes.overlap(line.spelled.letter(at)) }
     }
   }
 
@@ -91,8 +91,8 @@ fn run(options: Options) {
     any wording.spell_lines(_, _, _) returned looked_up { identical(looked_up, checked) }
   }
 
-  claim before sign.set(spelled, _, _) {
-    every line in spelled {
+  claim before sign.set(spelled_lines, _, _) {
+    every line in spelled_lines {
       every shape in line.shapes { not strokes.overlap(shape) }
     }
   }
@@ -111,8 +111,8 @@ fn run(options: Options) {
     }
   }
 
-  claim before sign.set(spelled, rules, plan) {
-    any wording.spell_lines(_, _, _) returned looked_up { identical(looked_up, spelled) }
+  claim before sign.set(spelled_lines, rules, plan) {
+    any wording.spell_lines(_, _, _) returned looked_up { identical(looked_up, spelled_lines) }
       and plan.width == options.width
       and plan.height == options.height
       and plan.mean_gap == options.gap
@@ -138,9 +138,9 @@ fn run(options: Options) {
   typeface = font.parse(io.read(options.font.path()))
   if io.is_same_file(options.font.path(), options.out.path()) { fail OverwritesFont {} }
 
-  spelled = wording.spell_lines(typeface, options.wording, kerns)
-  wording.check_strokes(spelled)
-  fitted = sign.set(spelled, rules_for(options, typeface), plan_for(options, typeface))
+  spelled_lines = wording.spell_lines(typeface, options.wording, kerns)
+  wording.check_strokes(spelled_lines)
+  fitted = sign.set(spelled_lines, rules_for(options, typeface), plan_for(options, typeface))
   page = drawing.svg(fitted, typeface.mm_per_unit)
   io.save_or_print(options.out.path(), add => add(page))
   io.write_stdout(report.spacing_tables(fitted, typeface.mm_per_unit))

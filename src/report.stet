@@ -36,7 +36,7 @@ fn spacing_table(layout: Layout) -> Text {
 }
 
 fn letter_cells(layout: Layout, at: Int) -> List<Text> {
-  letter = layout.wording.letter(at)
+  letter = layout.spelled.letter(at)
   left = layout.positions[at]
   ["{letter.name}", "{left}", "{left + letter.width}"]
 }
@@ -47,7 +47,7 @@ fn gap_cells(layout: Layout, at: Int) -> List<Text> {
 
   gap = layout.gaps[at - 1]
   step = layout.positions[at] - layout.positions[at - 1]
-  space = space_or_kern(layout.wording, layout.rules, at - 1)
+  space = space_or_kern(layout.spelled, layout.rules, at - 1)
   area = gap.area(step)
   ["{space}", "{gap.height}", gap.mean_width(step).to_hundredths(), area.to_hundredths(), "{area}"]
 }

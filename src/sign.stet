@@ -1,7 +1,7 @@
 // Sets all of the wording's lines on one board.
 import ./layout { Align, Layout, Rules, TooWide, least_width }
 import ./stacking { Page, TooHigh }
-import ./wording { Extent, Wording }
+import ./wording { Extent, SpelledLine }
 
 // What the sign maker asks for, besides the rules that each line keeps.
 pub data Plan { width: Int, height: Int?, mean_gap: Int?, align: Align, leading: Int }
@@ -43,11 +43,11 @@ pub type Sign {
 
 // These are how far a letter's highest and lowest points are from the page's top.
 spec fn top_of(line: Layout, baseline: Int, at: Int) -> Int {
-  baseline - line.wording.letter(at).top
+  baseline - line.spelled.letter(at).top
 }
 
 spec fn foot_of(line: Layout, baseline: Int, at: Int) -> Int {
-  baseline - line.wording.letter(at).bottom
+  baseline - line.spelled.letter(at).bottom
 }
 
 spec fn is_above(
@@ -76,41 +76,41 @@ spec fn is_matched(line: Layout, mean_gap: Int, plan: Plan) -> Bool {
     }
 }
 
-spec fn sets(line: Layout, wording: Wording, rules: Rules, board_width: Int) -> Bool {
-  identical(line.wording, wording) and line.rules == rules and line.board_width == board_width
+spec fn sets(line: Layout, spelled: SpelledLine, rules: Rules, board_width: Int) -> Bool {
+  identical(line.spelled, spelled) and line.rules == rules and line.board_width == board_width
 }
 
-spec fn is_most_needed(width: Int, wordings: [Wording], rules: Rules) -> Bool {
-  every line in wordings { least_width(line, rules) <= width }
-    and any line in wordings { least_width(line, rules) == width }
+spec fn is_most_needed(width: Int, spelled_lines: [SpelledLine], rules: Rules) -> Bool {
+  every line in spelled_lines { least_width(line, rules) <= width }
+    and any line in spelled_lines { least_width(line, rules) == width }
 }
 
-pub fn set(wordings: [Wording], rules: Rules, plan: Plan) -> Sign {
-  require wordings.size > 0
+pub fn set(spelled_lines: [SpelledLine], rules: Rules, plan: Plan) -> Sign {
+  require spelled_lines.size > 0
   claim if succeeds {
     result.rules == rules
       and result.plan == plan
-      and result.lines.size == wordings.size
-      and every i in 0..wordings.size { identical(result.lines[i].wording, wordings[i]) }
+      and result.lines.size == spelled_lines.size
+      and every i in 0..spelled_lines.size { identical(result.lines[i].spelled, spelled_lines[i]) }
   }
 
   // A refusal names the most width that any line needs, or else the least height. The gap and the
   // leading that are wanted play no part.
-  spec lowest = stacking.least_height(extents(wordings), rules)
-  claim if any line in wordings { least_width(line, rules) > plan.width } {
-    fails TooWide { needed } and is_most_needed(needed, wordings, rules)
+  spec lowest = stacking.least_height(extents(spelled_lines), rules)
+  claim if any line in spelled_lines { least_width(line, rules) > plan.width } {
+    fails TooWide { needed } and is_most_needed(needed, spelled_lines, rules)
   } else if plan.height is some(given) and given < lowest {
     fails TooHigh { needed, .. } and needed == lowest
   } else {
     succeeds
   }
 
-  var lines = fit_all(wordings, rules, plan.width)
+  var lines = fit_all(spelled_lines, rules, plan.width)
   mean_gap = common_gap(lines, plan.mean_gap)
   spec full = lines
   for i, edit line in lines {
     invariant every k in 0..i {
-      sets(lines[k], wordings[k], rules, plan.width)
+      sets(lines[k], spelled_lines[k], rules, plan.width)
         and identical(lines[k].gaps, full[k].gaps)
         and is_matched(lines[k], mean_gap, plan)
     }
@@ -118,31 +118,34 @@ pub fn set(wordings: [Wording], rules: Rules, plan: Plan) -> Sign {
     match_line(edit line, mean_gap, plan)
   }
 
-  page = stacking.stack(extents(wordings), rules, plan.leading, plan.height)
+  page = stacking.stack(extents(spelled_lines), rules, plan.leading, plan.height)
   Sign { rules, plan, mean_gap, lines, page }
 }
 
-fn extents(wordings: [Wording]) -> List<Extent> { wordings.map(line => line.extent()) }
+fn extents(spelled_lines: [SpelledLine]) -> List<Extent> {
+  spelled_lines.map(line => line.extent())
+}
 
 // Spreads each line across the whole board. A refusal names the most that any line needs.
-fn fit_all(wordings: [Wording], rules: Rules, board_width: Int) -> List<Layout> {
+fn fit_all(spelled_lines: [SpelledLine], rules: Rules, board_width: Int) -> List<Layout> {
   claim if succeeds {
-    result.size == wordings.size and every i in 0..result.size {
-      sets(result[i], wordings[i], rules, board_width) and result[i].is_full()
+    result.size == spelled_lines.size and every i in 0..result.size {
+      sets(result[i], spelled_lines[i], rules, board_width) and result[i].is_full()
     }
   }
 
-  claim succeeds == every line in wordings { least_width(line, rules) <= board_width }
-  claim if fails TooWide { needed } { is_most_needed(needed, wordings, rules) }
+  claim succeeds == every line in spelled_lines { least_width(line, rules) <= board_width }
+  claim if fails TooWide { needed } { is_most_needed(needed, spelled_lines, rules) }
 
   var lines = List<Layout>(), needed = board_width
-  for at, line in wordings {
+  for at, line in spelled_lines {
     invariant needed >= board_width
-      and every k in 0..at { least_width(wordings[k], rules) <= needed }
-    invariant needed == board_width or any k in 0..at { least_width(wordings[k], rules) == needed }
+      and every k in 0..at { least_width(spelled_lines[k], rules) <= needed }
+    invariant needed == board_width
+      or any k in 0..at { least_width(spelled_lines[k], rules) == needed }
     invariant if needed == board_width {
       lines.size == at and every k in 0..at {
-        sets(lines[k], wordings[k], rules, board_width) and lines[k].is_full()
+        sets(lines[k], spelled_lines[k], rules, board_width) and lines[k].is_full()
       }
     }
 
@@ -156,7 +159,7 @@ fn fit_all(wordings: [Wording], rules: Rules, board_width: Int) -> List<Layout> 
 fn match_line(edit line: Layout, mean_gap: Int, plan: Plan) {
   proved require line.is_full() and line.reaches(mean_gap)
   claim is_matched(line, mean_gap, plan)
-  claim sets(line, (old line).wording, (old line).rules, (old line).board_width)
+  claim sets(line, (old line).spelled, (old line).rules, (old line).board_width)
     and identical(line.gaps, (old line).gaps)
 
   proof layout.full_line_takes_what_it_reaches(line, mean_gap + 1)

@@ -7,7 +7,7 @@ import ./strokes
 
 // One line of the wording. A letter that's repeated has one entry in `shapes`, so that its outline
 // is only studied once.
-pub data Wording { shapes: List<Letter>, slots: List<Slot> }
+pub data SpelledLine { shapes: List<Letter>, slots: List<Slot> }
   where slots.size > 0, every slot in slots { slot.shape < shapes.size }
 
 // One letter of the line. `spaces` counts all the word spaces between it and the first letter, and
@@ -67,7 +67,7 @@ spec fn can_spell(font: Font, names: [Char]) -> Bool {
 }
 
 // Spaces at either end are ignored.
-pub fn spell(font: Font, text: Str, kerns: Kerns = Map()) -> Wording {
+pub fn spell(font: Font, text: Str, kerns: Kerns = Map()) -> SpelledLine {
   spec typed = text.trim_chars(" ").char_list()
   claim if succeeds { spells(result.shapes, result.slots, font, typed) }
   claim if succeeds { all_are_used(result.shapes, result.slots) }
@@ -113,11 +113,11 @@ pub fn spell(font: Font, text: Str, kerns: Kerns = Map()) -> Wording {
 
   if not missing.is_empty() { fail BadWording.missing(missing.keys()) }
   if slots.is_empty() { fail BadWording.blank }
-  Wording { shapes, slots }
+  SpelledLine { shapes, slots }
 }
 
 // A newline starts a new line, and lines with no letters are dropped.
-pub fn spell_lines(font: Font, text: Str, kerns: Kerns = Map()) -> List<Wording> {
+pub fn spell_lines(font: Font, text: Str, kerns: Kerns = Map()) -> List<SpelledLine> {
   spec wanted = lines_with_letters(text)
   claim if succeeds {
     0 < result.size == wanted.size and every i, line in result {
@@ -134,7 +134,7 @@ pub fn spell_lines(font: Font, text: Str, kerns: Kerns = Map()) -> List<Wording>
   typed = lines_with_letters(text)
   if typed.is_empty() { fail BadWording.blank }
 
-  var lines = List<Wording>(), missing = Set<Char>()
+  var lines = List<SpelledLine>(), missing = Set<Char>()
   for line in typed {
     lines.push(spell(font, line, kerns)) catch :missing(names) { missing.extend(names) }
   }
@@ -148,7 +148,7 @@ fn lines_with_letters(text: Str) -> List<Str> {
 }
 
 // Refuses wording that uses a letter whose strokes overlap, since it would be cut with holes.
-pub fn check_strokes(lines: [Wording]) {
+pub fn check_strokes(lines: [SpelledLine]) {
   claim succeeds == every line in lines {
     every shape in line.shapes { not strokes.overlap(shape) }
   }
@@ -170,7 +170,7 @@ pub fn check_strokes(lines: [Wording]) {
   if not names.is_empty() { fail BadWording.overlapping(names) }
 }
 
-pub fn Wording.letter(self, at: Int) -> read Letter {
+pub fn SpelledLine.letter(self, at: Int) -> read Letter {
   require 0 <= at < @slots.size
 
   // This ties the layout's claims, which name letters this way, to what `spell` claims.
@@ -179,18 +179,18 @@ pub fn Wording.letter(self, at: Int) -> read Letter {
   @shapes[@slots[at].shape]
 }
 
-pub fn Wording.last_letter(self) -> read Letter { @letter(@slots.size - 1) }
+pub fn SpelledLine.last_letter(self) -> read Letter { @letter(@slots.size - 1) }
 
-pub fn Wording.spaces_between(self, earlier: Int, later: Int) -> Size {
+pub fn SpelledLine.spaces_between(self, earlier: Int, later: Int) -> Size {
   @slots[later].spaces - @slots[earlier].spaces
 }
 
-pub fn Wording.kerning_between(self, earlier: Int, later: Int) -> Int {
+pub fn SpelledLine.kerning_between(self, earlier: Int, later: Int) -> Int {
   @slots[later].kerning - @slots[earlier].kerning
 }
 
 // Returns the heights of the line's lowest and highest points.
-pub fn Wording.extent(self) -> Extent {
+pub fn SpelledLine.extent(self) -> Extent {
   claim every at in 0..@slots.size {
     result.bottom <= @letter(at).bottom <= @letter(at).top <= result.top
   }

@@ -8,27 +8,27 @@ spec fn is_safe_from(first: Letter, second: Letter, least: Int, minimum: Int) ->
   }
 }
 
-spec fn are_safe(row: Clearances, wording: Wording, rules: Rules) -> Bool {
-  row.behind.size == wording.slots.size and every j in 0..wording.slots.size {
+spec fn are_safe(row: Clearances, spelled: SpelledLine, rules: Rules) -> Bool {
+  row.behind.size == spelled.slots.size and every j in 0..spelled.slots.size {
     every i in 0..j {
-      spec_room_to_reserve(wording, rules, i, j) >= 0
+      spec_room_to_reserve(spelled, rules, i, j) >= 0
         and is_safe_from(
-          wording.letter(i),
-          wording.letter(j),
-          row.behind[j][i] - spec_room_to_reserve(wording, rules, i, j),
+          spelled.letter(i),
+          spelled.letter(j),
+          row.behind[j][i] - spec_room_to_reserve(spelled, rules, i, j),
           rules.minimum,
         )
     }
   }
 }
 
-proof fn allowed_is_safe(wording: Wording, rules: Rules, row: Clearances, positions: [Int]) {
-  require are_safe(row, wording, rules), row.allow(positions)
+proof fn allowed_is_safe(spelled: SpelledLine, rules: Rules, row: Clearances, positions: [Int]) {
+  require are_safe(row, spelled, rules), row.allow(positions)
   require every position in positions { 0 <= position <= Int.max_value() }
-  claim keeps_clearances(wording, rules, positions)
+  claim keeps_clearances(spelled, rules, positions)
   claim every j in 0..positions.size {
     every i in 0..j {
-      may_follow(wording.letter(i), wording.letter(j), positions[j] - positions[i], rules.minimum)
+      may_follow(spelled.letter(i), spelled.letter(j), positions[j] - positions[i], rules.minimum)
     }
   }
 }
@@ -39,39 +39,39 @@ spec fn is_barred_below(first: Letter, second: Letter, least: Int, minimum: Int)
   }
 }
 
-spec fn are_tight(row: Clearances, wording: Wording, rules: Rules) -> Bool {
-  row.behind.size == wording.slots.size and every j in 0..wording.slots.size {
+spec fn are_tight(row: Clearances, spelled: SpelledLine, rules: Rules) -> Bool {
+  row.behind.size == spelled.slots.size and every j in 0..spelled.slots.size {
     every i in 0..j {
       is_barred_below(
-        wording.letter(i),
-        wording.letter(j),
-        row.behind[j][i] - spec_room_to_reserve(wording, rules, i, j),
+        spelled.letter(i),
+        spelled.letter(j),
+        row.behind[j][i] - spec_room_to_reserve(spelled, rules, i, j),
         rules.minimum,
       )
     }
   }
 }
 
-proof fn what_fits_is_allowed(wording: Wording, rules: Rules, row: Clearances) {
-  require are_safe(row, wording, rules), are_tight(row, wording, rules)
+proof fn what_fits_is_allowed(spelled: SpelledLine, rules: Rules, row: Clearances) {
+  require are_safe(row, spelled, rules), are_tight(row, spelled, rules)
   claim every board_width: Int, other: List<Int> {
-    if would_fit(wording, rules, board_width, other) { row.allow(other) }
+    if would_fit(spelled, rules, board_width, other) { row.allow(other) }
   }
 }
 
 spec fn leave_out_spaces_and_kerns(
   means: [Fraction],
-  wording: Wording,
+  spelled: SpelledLine,
   rules: Rules,
   gaps: [Gap],
 ) -> Bool {
-  means.size == gaps.size == wording.slots.size - 1 and every i in 0..gaps.size {
-    means[i].is_sum(gaps[i].mean_at_zero, -spec_space_or_kern(wording, rules, i))
+  means.size == gaps.size == spelled.slots.size - 1 and every i in 0..gaps.size {
+    means[i].is_sum(gaps[i].mean_at_zero, -spec_space_or_kern(spelled, rules, i))
   }
 }
 
 proof fn even_row_is_even_line(
-  wording: Wording,
+  spelled: SpelledLine,
   rules: Rules,
   span: Int,
   gaps: [Gap],
@@ -80,8 +80,8 @@ proof fn even_row_is_even_line(
   offsets: [Int],
   positions: [Int],
 ) {
-  require row.behind.size == wording.slots.size
-  require leave_out_spaces_and_kerns(means, wording, rules, gaps),
+  require row.behind.size == spelled.slots.size
+  require leave_out_spaces_and_kerns(means, spelled, rules, gaps),
     positions.size == offsets.size == gaps.size + 1
   require every i in 0..offsets.size { positions[i] == positions[0] + offsets[i] }
   require gaps.size == 0 or every other: List<Int> {
@@ -89,7 +89,7 @@ proof fn even_row_is_even_line(
   }
 
   claim every other: List<Int> {
-    if is_rival(row, span, other) { is_no_evener(other, positions, wording, rules, gaps) }
+    if is_rival(row, span, other) { is_no_evener(other, positions, spelled, rules, gaps) }
   } by {
     prove gaps.size == 0 or is_as_even_as(offsets, other, means)
     prove every cut in 0..gaps.size {
@@ -97,9 +97,9 @@ proof fn even_row_is_even_line(
         if is_at_most(means[cut], step_at(other, cut), means[wider], step_at(offsets, wider)) {
           is_at_most(
             gaps[cut].mean_at_zero,
-            step_at(other, cut) - spec_space_or_kern(wording, rules, cut),
+            step_at(other, cut) - spec_space_or_kern(spelled, rules, cut),
             gaps[wider].mean_at_zero,
-            step_at(positions, wider) - spec_space_or_kern(wording, rules, wider),
+            step_at(positions, wider) - spec_space_or_kern(spelled, rules, wider),
           )
         }
       }
@@ -107,11 +107,11 @@ proof fn even_row_is_even_line(
       compare_sums(
         means[cut],
         gaps[cut].mean_at_zero,
-        -spec_space_or_kern(wording, rules, cut),
+        -spec_space_or_kern(spelled, rules, cut),
         step_at(other, cut),
         means[wider],
         gaps[wider].mean_at_zero,
-        -spec_space_or_kern(wording, rules, wider),
+        -spec_space_or_kern(spelled, rules, wider),
         step_at(offsets, wider),
       )
     }
@@ -136,7 +136,7 @@ proof fn compare_sums(
 
 // Packing the row with the steps that just reach a gap gives the least length that does.
 proof fn packed_is_shortest(
-  wording: Wording,
+  spelled: SpelledLine,
   rules: Rules,
   gaps: [Gap],
   row: Clearances,
@@ -144,51 +144,51 @@ proof fn packed_is_shortest(
   steps: [Int],
   packed: [Int],
 ) {
-  require are_safe(row, wording, rules), are_tight(row, wording, rules)
-  require packed.size == wording.slots.size == gaps.size + 1 == steps.size + 1, packed[0] == 0
-  require every i in 0..steps.size { whole_mean(wording, rules, gaps, i, steps[i]) == mean_gap }
+  require are_safe(row, spelled, rules), are_tight(row, spelled, rules)
+  require packed.size == spelled.slots.size == gaps.size + 1 == steps.size + 1, packed[0] == 0
+  require every i in 0..steps.size { whole_mean(spelled, rules, gaps, i, steps[i]) == mean_gap }
   require every j in 1..packed.size { row.is_held(steps, packed, j, packed[j]) }
   claim every board_width: Int, other: List<Int> {
-    if would_fit(wording, rules, board_width, other)
-        and has_gaps_of(wording, rules, gaps, other, mean_gap) {
-      board_width >= right_end(wording, packed) + 2 * rules.margin
+    if would_fit(spelled, rules, board_width, other)
+        and has_gaps_of(spelled, rules, gaps, other, mean_gap) {
+      board_width >= right_end(spelled, packed) + 2 * rules.margin
     }
   } by {
-    what_fits_is_allowed(wording, rules, row)
+    what_fits_is_allowed(spelled, rules, row)
     none_is_tighter(row, steps, packed, other, steps.size)
   }
 }
 
 // If a gap of an even line fell short, `other` would widen it, and so cut another to as little.
 proof fn even_gaps_reach(
-  wording: Wording,
+  spelled: SpelledLine,
   rules: Rules,
   gaps: [Gap],
   positions: [Int],
   other: [Int],
   mean_gap: Int,
 ) {
-  require is_no_evener(other, positions, wording, rules, gaps)
-  require has_gaps_of(wording, rules, gaps, other, mean_gap)
-  claim has_gaps_of(wording, rules, gaps, positions, mean_gap)
+  require is_no_evener(other, positions, spelled, rules, gaps)
+  require has_gaps_of(spelled, rules, gaps, other, mean_gap)
+  claim has_gaps_of(spelled, rules, gaps, positions, mean_gap)
 
   prove every cut in 0..gaps.size {
     every wider in 0..gaps.size {
       if is_at_most(
         gaps[cut].mean_at_zero,
-        step_at(other, cut) - spec_space_or_kern(wording, rules, cut),
+        step_at(other, cut) - spec_space_or_kern(spelled, rules, cut),
         gaps[wider].mean_at_zero,
-        step_at(positions, wider) - spec_space_or_kern(wording, rules, wider),
+        step_at(positions, wider) - spec_space_or_kern(spelled, rules, wider),
       ) {
-        whole_mean(wording, rules, gaps, wider, step_at(positions, wider)) >= mean_gap
+        whole_mean(spelled, rules, gaps, wider, step_at(positions, wider)) >= mean_gap
       }
     }
   } by {
     floors_keep_order(
       gaps[cut].mean_at_zero,
-      step_at(other, cut) - spec_space_or_kern(wording, rules, cut),
+      step_at(other, cut) - spec_space_or_kern(spelled, rules, cut),
       gaps[wider].mean_at_zero,
-      step_at(positions, wider) - spec_space_or_kern(wording, rules, wider),
+      step_at(positions, wider) - spec_space_or_kern(spelled, rules, wider),
     )
   }
 }
@@ -208,11 +208,11 @@ pub proof fn full_line_takes_what_it_reaches(line: Layout, mean_gap: Int) {
   claim line.cannot_take(mean_gap, line.room()) == not line.reaches(mean_gap)
 
   prove every other: List<Int> {
-    if would_fit(line.wording, line.rules, line.room() + 2 * line.rules.margin, other)
-        and has_gaps_of(line.wording, line.rules, line.gaps, other, mean_gap) {
+    if would_fit(line.spelled, line.rules, line.room() + 2 * line.rules.margin, other)
+        and has_gaps_of(line.spelled, line.rules, line.gaps, other, mean_gap) {
       line.reaches(mean_gap)
     }
   } by {
-    even_gaps_reach(line.wording, line.rules, line.gaps, line.positions, other, mean_gap)
+    even_gaps_reach(line.spelled, line.rules, line.gaps, line.positions, other, mean_gap)
   }
 }
