@@ -4,23 +4,28 @@ part proofs/clearance, proofs/closest
 
 import ./letter { Edge, Letter, Point, PositiveLength }
 
-// Cuts two edges into the same number of equal parts, and picks a cut on each. Any two points with
-// rational coordinates can be picked that way.
-spec data Cuts { parts: Int, on_a: Int, on_b: Int }
+// A point on each of two edges. Both edges are divided into the same number of equal parts, and
+// each point is a whole number of parts along. Any two with rational coordinates can be given so.
+spec data PointPair { parts: Int, on_a: Int, on_b: Int }
 
-spec fn Cuts.are_valid(self) -> Bool { 0 <= @on_a <= @parts and 0 <= @on_b <= @parts }
+spec fn PointPair.is_valid(self) -> Bool { 0 <= @on_a <= @parts and 0 <= @on_b <= @parts }
 
-// These are how far the cut on b is from the cut on a. They're multiplied by `parts`, to keep them
-// whole.
-spec fn Cuts.dx(self, a: Edge, b: Edge, step: Int) -> Int {
-  cut(b.start.x, b.end.x, @on_b, @parts) + step * @parts - cut(a.start.x, a.end.x, @on_a, @parts)
+// These are how far the point on b is from the point on a. They're multiplied by `parts`, to keep
+// them whole.
+spec fn PointPair.dx(self, a: Edge, b: Edge, step: Int) -> Int {
+  interpolate(b.start.x, b.end.x, @on_b, @parts)
+    + step * @parts
+    - interpolate(a.start.x, a.end.x, @on_a, @parts)
 }
 
-spec fn Cuts.dy(self, a: Edge, b: Edge) -> Int {
-  cut(b.start.y, b.end.y, @on_b, @parts) - cut(a.start.y, a.end.y, @on_a, @parts)
+spec fn PointPair.dy(self, a: Edge, b: Edge) -> Int {
+  interpolate(b.start.y, b.end.y, @on_b, @parts) - interpolate(a.start.y, a.end.y, @on_a, @parts)
 }
 
-spec fn cut(start: Int, end: Int, at: Int, parts: Int) -> Int { start * (parts - at) + end * at }
+// Returns the coordinate that's `at` parts of the way from start to end, multiplied by `parts`.
+spec fn interpolate(start: Int, end: Int, at: Int, parts: Int) -> Int {
+  start * (parts - at) + end * at
+}
 
 spec fn is_at_least(dx: Int, dy: Int, length: Int) -> Bool { dx * dx + dy * dy >= length * length }
 
@@ -33,9 +38,9 @@ spec fn letters_apart(first: Letter, second: Letter, step: Int, minimum: Int) ->
 
 spec fn edges_apart(a: Edge, b: Edge, step: Int, minimum: Int) -> Bool {
   opaque
-  every cuts: Cuts {
-    if cuts.are_valid() {
-      is_at_least(cuts.dx(a, b, step), cuts.dy(a, b), minimum * cuts.parts)
+  every pair: PointPair {
+    if pair.is_valid() {
+      is_at_least(pair.dx(a, b, step), pair.dy(a, b), minimum * pair.parts)
     }
   }
 }
@@ -51,9 +56,9 @@ spec fn can_slide_to(first: Letter, second: Letter, step: Int, minimum: Int) -> 
 // A point of b that ends up to the left of a point of a was nearest to it when dx was 0.
 spec fn edge_can_slide_to(a: Edge, b: Edge, step: Int, minimum: Int) -> Bool {
   opaque
-  every cuts: Cuts {
-    if cuts.are_valid() {
-      is_at_least(max(cuts.dx(a, b, step), 0), cuts.dy(a, b), minimum * cuts.parts)
+  every pair: PointPair {
+    if pair.is_valid() {
+      is_at_least(max(pair.dx(a, b, step), 0), pair.dy(a, b), minimum * pair.parts)
     }
   }
 }
@@ -77,18 +82,19 @@ spec fn Spot.is_inside(self, letter: Letter) -> Bool {
   @has_outline_toward(letter, -1) and @has_outline_toward(letter, 1)
 }
 
-spec data Cut { at: Int }
+// A point that's `at` parts along an edge, which has as many parts as the Spot that faces it.
+spec data EdgePoint { at: Int }
 
 spec fn Spot.has_outline_toward(self, letter: Letter, sign: Int) -> Bool {
   any edge in letter.edges {
-    any on: Cut { @faces(edge, on, sign) }
+    any on: EdgePoint { @faces(edge, on, sign) }
   }
 }
 
-spec fn Spot.faces(self, edge: Edge, on: Cut, sign: Int) -> Bool {
+spec fn Spot.faces(self, edge: Edge, on: EdgePoint, sign: Int) -> Bool {
   0 <= on.at <= @parts
-    and cut(edge.start.y, edge.end.y, on.at, @parts) == @y
-    and sign * (cut(edge.start.x, edge.end.x, on.at, @parts) - @x) >= 0
+    and interpolate(edge.start.y, edge.end.y, on.at, @parts) == @y
+    and sign * (interpolate(edge.start.x, edge.end.x, on.at, @parts) - @x) >= 0
 }
 
 // Says that the letters are apart, with neither inside the other or hooked into it.

@@ -64,7 +64,7 @@ fn strip_between(first: Piece, second: Piece) -> Strip? {
 
 // Each letter's reach takes away from the width.
 fn width_at(first: Piece, second: Piece, y: Fraction) -> Fraction {
-  whole(0).sub(first.line.at(y)).sub(second.line.at(y))
+  whole(0).sub(first.ramp.at(y)).sub(second.ramp.at(y))
 }
 
 // Returns the strip's area, where no width counts for more than `limit`.

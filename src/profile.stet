@@ -10,12 +10,12 @@ pub table Side | outward: Int {
 }
 
 // A reach that changes steadily with height.
-pub data Line { at_zero: Fraction, slope: Fraction }
+pub data Ramp { at_zero: Fraction, slope: Fraction }
 
-pub fn Line.at(self, y: Fraction) -> Fraction { @at_zero.add(@slope.mul(y)) }
+pub fn Ramp.at(self, y: Fraction) -> Fraction { @at_zero.add(@slope.mul(y)) }
 
 // A straight part of a profile. Where two edges cross, it can end between whole heights.
-pub data Piece { bottom: Fraction, top: Fraction, line: Line }
+pub data Piece { bottom: Fraction, top: Fraction, ramp: Ramp }
 
 // Returns the pieces from the bottom up. There are none at heights that the letter skips, as an i
 // does below its dot. A mouth, such as a C's, is seen as no deeper than `depth`.
@@ -29,13 +29,13 @@ pub fn profile(letter: Letter, side: Side, depth: Length) -> List<Piece> {
     spanning = letter.edges.filter(edge => edge.bottom() <= bottom and top <= edge.top())
     if spanning.is_empty() { continue }
 
-    var lines = spanning.map(edge => line_of(edge, side))
-    lines.push(Line {
+    var ramps = spanning.map(edge => ramp_of(edge, side))
+    ramps.push(Ramp {
       at_zero: whole(lip_reach(letter, side, bottom, top) - depth),
       slope: whole(0),
     })
 
-    add_outermost(edit pieces, lines, whole(bottom), whole(top))
+    add_outermost(edit pieces, ramps, whole(bottom), whole(top))
   }
 
   pieces
@@ -53,37 +53,37 @@ fn lip_reach(letter: Letter, side: Side, bottom: Int, top: Int) -> Int {
   min(below, above)
 }
 
-fn line_of(edge: Edge, side: Side) -> Line {
+fn ramp_of(edge: Edge, side: Side) -> Ramp {
   require edge.start.y != edge.end.y
 
   slope = ratio(side.outward * (edge.end.x - edge.start.x), edge.end.y - edge.start.y)
-  Line { at_zero: whole(side.outward * edge.start.x).sub(slope.mul(whole(edge.start.y))), slope }
+  Ramp { at_zero: whole(side.outward * edge.start.x).sub(slope.mul(whole(edge.start.y))), slope }
 }
 
-// Follows the outermost line up from `bottom`, and changes to any that overtakes it before `top`.
-fn add_outermost(edit pieces: List<Piece>, lines: [Line], bottom: Fraction, top: Fraction) {
+// Follows the outermost ramp up from `bottom`, and changes to any that overtakes it before `top`.
+fn add_outermost(edit pieces: List<Piece>, ramps: [Ramp], bottom: Fraction, top: Fraction) {
   var from = bottom
   while from.is_below(top) {
-    leader = outermost_above(lines, from)
+    leader = outermost_above(ramps, from)
     var to = top
-    for line in lines {
-      if leader.slope.is_below(line.slope) {
-        to = to.min(leader.at_zero.sub(line.at_zero).div(line.slope.sub(leader.slope)))
+    for ramp in ramps {
+      if leader.slope.is_below(ramp.slope) {
+        to = to.min(leader.at_zero.sub(ramp.at_zero).div(ramp.slope.sub(leader.slope)))
       }
     }
 
-    add_piece(edit pieces, Piece { bottom: from, top: to, line: leader })
+    add_piece(edit pieces, Piece { bottom: from, top: to, ramp: leader })
     from = to
   }
 }
 
-// Returns the line that reaches farthest just above the height y.
-fn outermost_above(lines: [Line], y: Fraction) -> Line {
-  var leader = lines[0]
-  for line in lines[1..] {
-    (best, reach) = (leader.at(y), line.at(y))
-    if best.is_below(reach) or (best == reach and leader.slope.is_below(line.slope)) {
-      leader = line
+// Returns the ramp that reaches farthest just above the height y.
+fn outermost_above(ramps: [Ramp], y: Fraction) -> Ramp {
+  var leader = ramps[0]
+  for ramp in ramps[1..] {
+    (best, reach) = (leader.at(y), ramp.at(y))
+    if best.is_below(reach) or (best == reach and leader.slope.is_below(ramp.slope)) {
+      leader = ramp
     }
   }
 
@@ -92,7 +92,7 @@ fn outermost_above(lines: [Line], y: Fraction) -> Line {
 
 // A piece that continues the last one is joined to it, so that hidden corners don't split it.
 fn add_piece(edit pieces: List<Piece>, take piece: Piece) {
-  if edit pieces.last() is some(last) and last.top == piece.bottom and last.line == piece.line {
+  if edit pieces.last() is some(last) and last.top == piece.bottom and last.ramp == piece.ramp {
     last.top = piece.top
   } else {
     pieces.push(piece)

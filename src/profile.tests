@@ -4,7 +4,7 @@ import ./shapes
 fn outline(letter: Letter, side: Side, depth: Length = 99) -> Text {
   profile(letter, side, depth)
     .map(
-      piece => "{piece.line.at(piece.bottom)},{piece.bottom} {piece.line.at(piece.top)},{piece.top}"
+      piece => "{piece.ramp.at(piece.bottom)},{piece.bottom} {piece.ramp.at(piece.top)},{piece.top}"
     )
     .join("; ")
 }

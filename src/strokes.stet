@@ -82,7 +82,7 @@ fn runs_along_edge(hole: Stroke, solid: Stroke) -> Bool {
     // This is only for speed, as most of a hole's edges are in line with none of the solid's.
     if not solid.edges.any(edge => is_in_line(path, edge)) { continue }
 
-    for (near, far) in [(Side.left, Side.right), (Side.right, Side.left)] {
+    for (near, far) in [(PathSide.left, PathSide.right), (PathSide.right, PathSide.left)] {
       found.add(stretches_beside(path, near, hole.edges), stretches_beside(path, far, solid.edges))
     }
   }
@@ -136,11 +136,11 @@ data Stretch { end: Place, turns: Int }
 data Crossing { at: Place, change: Int }
 
 // The side of a path that a walk is on.
-type Side = left | right
+type PathSide = left | right
 
 // Splits the walk wherever the outline crosses it. The walk is just to one side of the path, so a
 // corner that's exactly in line with the path is on the walk's other side.
-fn stretches_beside(path: Edge, side: Side, outline: [Edge]) -> List<Stretch> {
+fn stretches_beside(path: Edge, side: PathSide, outline: [Edge]) -> List<Stretch> {
   // A corner is to the left of the walk if it's at least this far leftward of the path.
   left_of_walk = if side is :left { 1 } else { 0 }
   var turns = 0, crossings = List<Crossing>()

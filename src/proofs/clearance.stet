@@ -71,24 +71,25 @@ proof fn lane_at_one_step(
   require x >= 0, has_lane(a, b, step, x, y, side, lane), is_wide_enough(lane, x, y, minimum)
   claim edge_can_slide_to(a, b, step, minimum)
 
-  prove every cuts: Cuts {
-    if cuts.are_valid() {
-      is_at_least(max(cuts.dx(a, b, step), 0), cuts.dy(a, b), minimum * cuts.parts)
+  prove every pair: PointPair {
+    if pair.is_valid() {
+      is_at_least(max(pair.dx(a, b, step), 0), pair.dy(a, b), minimum * pair.parts)
     }
   } by {
-    // Each cut stays on its own edge's side of the lane.
-    cut_is_between_ends(a, x, y, cuts.on_a, cuts.parts, side)
-    cut_is_between_ends(b, -x, -y, cuts.on_b, cuts.parts, x * step - side - lane)
-    dx = max(cuts.dx(a, b, step), 0)
-    crossing_is_long(dx, cuts.dy(a, b), x, y, lane * cuts.parts, minimum * cuts.parts)
+    // Each point stays on its own edge's side of the lane.
+    point_is_between_ends(a, x, y, pair.on_a, pair.parts, side)
+    point_is_between_ends(b, -x, -y, pair.on_b, pair.parts, x * step - side - lane)
+    dx = max(pair.dx(a, b, step), 0)
+    crossing_is_long(dx, pair.dy(a, b), x, y, lane * pair.parts, minimum * pair.parts)
   }
 }
 
 // No point of an edge is farther along a direction than both of its ends.
-proof fn cut_is_between_ends(edge: Edge, x: Int, y: Int, at: Int, parts: Int, most: Int) {
+proof fn point_is_between_ends(edge: Edge, x: Int, y: Int, at: Int, parts: Int, most: Int) {
   require 0 <= at <= parts
   require x * edge.start.x + y * edge.start.y <= most, x * edge.end.x + y * edge.end.y <= most
-  claim x * cut(edge.start.x, edge.end.x, at, parts) + y * cut(edge.start.y, edge.end.y, at, parts)
+  claim x * interpolate(edge.start.x, edge.end.x, at, parts)
+      + y * interpolate(edge.start.y, edge.end.y, at, parts)
     <= most * parts
 }
 
@@ -117,7 +118,7 @@ proof fn sliding_keeps_letters_apart(first: Letter, second: Letter, step: Int, m
   }
 
   // The first letter's outline is to the right of p, and the second's is to the left of q.
-  prove every p: Spot, q: Spot, on_a: Cut, on_b: Cut {
+  prove every p: Spot, q: Spot, on_a: EdgePoint, on_b: EdgePoint {
     every a in first.edges {
       every b in second.edges {
         if p.parts == q.parts and p.faces(a, on_a, 1) and q.faces(b, on_b, -1) {
@@ -126,12 +127,12 @@ proof fn sliding_keeps_letters_apart(first: Letter, second: Letter, step: Int, m
       }
     }
   } by {
-    cuts = Cuts { parts: p.parts, on_a: on_a.at, on_b: on_b.at }
-    farther_right(a, b, step, minimum, cuts, q.x + step * q.parts - p.x)
+    pair = PointPair { parts: p.parts, on_a: on_a.at, on_b: on_b.at }
+    farther_right(a, b, step, minimum, pair, q.x + step * q.parts - p.x)
   }
 }
 
-proof fn farther_right(a: Edge, b: Edge, step: Int, minimum: Int, cuts: Cuts, dx: Int) {
-  require edge_can_slide_to(a, b, step, minimum), cuts.are_valid(), dx >= cuts.dx(a, b, step)
-  claim is_at_least(dx, cuts.dy(a, b), minimum * cuts.parts)
+proof fn farther_right(a: Edge, b: Edge, step: Int, minimum: Int, pair: PointPair, dx: Int) {
+  require edge_can_slide_to(a, b, step, minimum), pair.is_valid(), dx >= pair.dx(a, b, step)
+  claim is_at_least(dx, pair.dy(a, b), minimum * pair.parts)
 }

@@ -183,7 +183,11 @@ spec data Share { at: Int, parts: Int }
 
 spec fn is_clear_point(p: Vector, q: Vector, share: Share, minimum: Int) -> Bool {
   Share { at, parts } = share
-  is_at_least(max(cut(p.x, q.x, at, parts), 0), cut(p.y, q.y, at, parts), minimum * parts)
+  is_at_least(
+    max(interpolate(p.x, q.x, at, parts), 0),
+    interpolate(p.y, q.y, at, parts),
+    minimum * parts,
+  )
 }
 
 spec fn is_clear_side(p: Vector, q: Vector, minimum: Int) -> Bool {
@@ -212,14 +216,14 @@ proof fn side_along_a(
     if 0 <= share.at <= share.parts { is_clear_point(p, q, share, minimum) }
   } by {
     Share { at, parts } = share
-    cuts = Cuts {
+    pair = PointPair {
       parts,
       on_a: if from == a.start and to == a.end { at } else { parts - at },
       on_b: if on_b == b.start { 0 } else { parts },
     }
 
-    prove cuts.dx(a, b, step) == cut(p.x, q.x, at, parts)
-    prove cuts.dy(a, b) == cut(p.y, q.y, at, parts)
+    prove pair.dx(a, b, step) == interpolate(p.x, q.x, at, parts)
+    prove pair.dy(a, b) == interpolate(p.y, q.y, at, parts)
   }
 }
 
@@ -242,14 +246,14 @@ proof fn side_along_b(
     if 0 <= share.at <= share.parts { is_clear_point(p, q, share, minimum) }
   } by {
     Share { at, parts } = share
-    cuts = Cuts {
+    pair = PointPair {
       parts,
       on_a: if on_a == a.start { 0 } else { parts },
       on_b: if from == b.start and to == b.end { at } else { parts - at },
     }
 
-    prove cuts.dx(a, b, step) == cut(p.x, q.x, at, parts)
-    prove cuts.dy(a, b) == cut(p.y, q.y, at, parts)
+    prove pair.dx(a, b, step) == interpolate(p.x, q.x, at, parts)
+    prove pair.dy(a, b) == interpolate(p.y, q.y, at, parts)
   }
 }
 
@@ -392,8 +396,8 @@ proof fn side_passes_to_the_right(p: Vector, q: Vector, minimum: Int) {
   } else {
     // It's clear of the circle where it crosses y = 0.
     prove is_clear_point(p, q, Share { at: -p.y, parts: side.y }, minimum)
-    prove cut(p.y, q.y, -p.y, side.y) == 0
-    prove cut(p.x, q.x, -p.y, side.y) == side.square().dot(p)
+    prove interpolate(p.y, q.y, -p.y, side.y) == 0
+    prove interpolate(p.x, q.x, -p.y, side.y) == side.square().dot(p)
     prove minimum * side.y > 0
     product_grows(1, 1, minimum * side.y, minimum * side.y)
   }
@@ -408,8 +412,8 @@ proof fn middle_is_nearest(p: Vector, q: Vector, minimum: Int) {
   side = p.to(q)
   (at, parts, reach) = (-p.dot(side), side.dot(side), side.square().dot(p))
   prove is_clear_point(p, q, Share { at, parts }, minimum)
-  prove cut(p.x, q.x, at, parts) == reach * side.y
-  prove cut(p.y, q.y, at, parts) == -reach * side.x
+  prove interpolate(p.x, q.x, at, parts) == reach * side.y
+  prove interpolate(p.y, q.y, at, parts) == -reach * side.x
   prove reach * reach * parts >= minimum * minimum * parts * parts
 }
 
