@@ -14,6 +14,11 @@ pub fn Edge.right(self) -> Int { max(@start.x, @end.x) }
 pub fn Edge.bottom(self) -> Int { min(@start.y, @end.y) }
 pub fn Edge.top(self) -> Int { max(@start.y, @end.y) }
 
+// Returns how far the point is to the left of the edge's line, multiplied by the edge's length.
+pub fn Edge.leftward(self, point: Point) -> Int {
+  (@end.x - @start.x) * (point.y - @start.y) - (@end.y - @start.y) * (point.x - @start.x)
+}
+
 // A letter's leftmost point is at x = 0, so its position in a line is that of its left edge.
 pub type Letter {
   pub readonly name: Char,
@@ -101,7 +106,8 @@ pub fn edges_around(corners: [Point]) -> List<Edge> {
 
 // Returns true if the corners all lie on one straight line, and so enclose nothing.
 pub fn is_flat(corners: [Point]) -> Bool {
-  a = corners.first() else return true
-  b = corners.first_where(corner => corner != a) else return true
-  corners.all(c => (b.x - a.x) * (c.y - a.y) == (b.y - a.y) * (c.x - a.x))
+  start = corners.first() else return true
+  end = corners.first_where(corner => corner != start) else return true
+  edge = Edge { start, end }
+  corners.all(corner => edge.leftward(corner) == 0)
 }

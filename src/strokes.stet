@@ -145,12 +145,12 @@ fn stretches_beside(path: Edge, side: PathSide, outline: [Edge]) -> List<Stretch
   left_of_walk = if side is :left { 1 } else { 0 }
   var turns = 0, crossings = List<Crossing>()
   for edge in outline {
-    (from, to) = (leftward(path, edge.start), leftward(path, edge.end))
+    (from, to) = (path.leftward(edge.start), path.leftward(edge.end))
     if (from >= left_of_walk) == (to >= left_of_walk) { continue }
 
     // Far enough back along the path's line, the outline goes round nothing.
     change = (to - from).sign()
-    at = Place { part: change * leftward(edge, path.start), whole: (to - from).abs() }
+    at = Place { part: change * edge.leftward(path.start), whole: (to - from).abs() }
     if at.part <= 0 {
       turns += change
     } else if at.part < at.whole {
@@ -170,12 +170,6 @@ fn stretches_beside(path: Edge, side: PathSide, outline: [Edge]) -> List<Stretch
   stretches
 }
 
-// Returns how far the point is to the left of the edge's line, multiplied by the edge's length.
-fn leftward(edge: Edge, point: Point) -> Int {
-  Edge { start, end } = edge
-  (end.x - start.x) * (point.y - start.y) - (end.y - start.y) * (point.x - start.x)
-}
-
 fn is_in_line(path: Edge, edge: Edge) -> Bool {
-  leftward(path, edge.start) == 0 and leftward(path, edge.end) == 0
+  path.leftward(edge.start) == 0 and path.leftward(edge.end) == 0
 }
