@@ -1,40 +1,27 @@
 // Finds out whether a letter's strokes overlap, which would leave holes in the layout.
 //
+// It works by walks. A walk runs just to one side of an edge, and notes how many times a polygon
+// goes round the area that it passes through.
+//
 // Every area that outlines enclose has one of their edges on its right, and that edge isn't level.
-// So a walk up the left side of each such edge passes through all of those areas, however small.
+// So walks up the left side of each such edge pass through all of those areas, however small. They
+// show whether a polygon goes round any of them twice, and which of two polygons holds the other.
+//
+// Whether a hole runs along a solid polygon's edge depends on both sides of the hole's own edges.
+// So those are walked on the left and on the right, and the level ones are walked too.
 import ./letter { Edge, Letter, Point, edges_around, extent }
 
 // Says whether one polygon goes round some area more than once, two share some area and neither is
 // a hole in the other, or a hole runs along the edge of a solid polygon that it's in.
 pub fn overlap(letter: Letter) -> Bool {
-  var strokes = List<Stroke>()
-
-  // For each stroke, this has the positions of those that it lies inside.
-  var outers = List.filled(letter.polygons.size, List<Int>())
-  for j, corners in letter.polygons {
+  var strokes = List<Stroke>(), nesting = Nesting {}
+  for corners in letter.polygons {
     stroke = Stroke.of(corners) else return true
-    for i, earlier in strokes {
-      match relation(earlier, stroke) {
-        :separate => {}
-        :holds => outers[j].push(i)
-        :inside => outers[i].push(j)
-        :clash => return true
-      }
-    }
-
+    nesting.add(compare_with_all(stroke, strokes) else return true)
     strokes.push(stroke)
   }
 
-  // A stroke at an even depth is solid. Only those just inside it need trying, since a deeper one
-  // can't run along its edge unless they do too.
-  depths = outers.map(around => around.size)
-  any i, hole in strokes {
-    outers[i].any(outer => {
-      depths[outer] % 2 == 0
-        and depths[i] == depths[outer] + 1
-        and runs_along_edge(hole, strokes[outer])
-    })
-  }
+  has_hole_along_edge(strokes, nesting)
 }
 
 // A polygon that goes round no area more than once.
@@ -58,6 +45,24 @@ fn Stroke.of(corners: List<Point>) -> Stroke? {
   Stroke { edges, walks, xs: extent([corners], p => p.x), ys: extent([corners], p => p.y) }
 }
 
+// The indexes of the earlier strokes that a stroke lies inside, and of those that it holds.
+data Relatives { outers: List<Int> = [], inners: List<Int> = [] }
+
+// Returns none if the stroke clashes with an earlier one.
+fn compare_with_all(stroke: Stroke, earlier: [Stroke]) -> Relatives? {
+  var found = Relatives {}
+  for at, other in earlier {
+    match relation(other, stroke) {
+      :separate => {}
+      :holds => found.outers.push(at)
+      :inside => found.inners.push(at)
+      :clash => return none
+    }
+  }
+
+  found
+}
+
 // How one stroke's area lies to another's.
 type Relation = separate | holds | inside | clash
 
@@ -74,22 +79,6 @@ fn relation(a: Stroke, b: Stroke) -> Relation {
   if a_sticks_out == b_sticks_out { :clash } else if a_sticks_out { :holds } else { :inside }
 }
 
-// Looks for a stretch with the hole's area on one side, and none of the solid's on the other. The
-// solid covers all that the hole does, so both areas end there, which they don't at a seam.
-fn runs_along_edge(hole: Stroke, solid: Stroke) -> Bool {
-  var found = Survey {}
-  for path in hole.edges {
-    // This is only for speed, as most of a hole's edges are in line with none of the solid's.
-    if not solid.edges.any(edge => is_in_line(path, edge)) { continue }
-
-    for (near, far) in [(PathSide.left, PathSide.right), (PathSide.right, PathSide.left)] {
-      found.add(stretches_beside(path, near, hole.edges), stretches_beside(path, far, solid.edges))
-    }
-  }
-
-  found.only_own
-}
-
 fn are_apart(a: (Int, Int), b: (Int, Int)) -> Bool { a.1 <= b.0 or b.1 <= a.0 }
 
 // The kinds of area that one stroke's walks pass through, by which of two strokes cover them.
@@ -98,26 +87,77 @@ data Survey { only_own: Bool = false, only_other: Bool = false, both: Bool = fal
 fn survey(own: Stroke, other: Stroke) -> Survey {
   var found = Survey {}
   for Walk { path, stretches } in own.walks {
-    found.add(stretches, stretches_beside(path, :left, other.edges))
+    walk_together(stretches, stretches_beside(path, :left, other.edges), (in_own, in_other) => {
+      match (in_own, in_other) {
+        (true, true) => found.both = true
+        (true, false) => found.only_own = true
+        (false, true) => found.only_other = true
+        (false, false) => {}
+      }
+    })
   }
 
   found
 }
 
-// Takes in two strokes' stretches along one path.
-fn Survey.add(edit self, ours: [Stretch], theirs: [Stretch]) {
-  var i = 0, j = 0
-  while i < ours.size and j < theirs.size {
-    match (ours[i].turns != 0, theirs[j].turns != 0) {
-      (true, true) => @both = true
-      (true, false) => @only_own = true
-      (false, true) => @only_other = true
-      (false, false) => {}
-    }
+// For each stroke, this has the indexes of all those that it lies inside.
+data Nesting { outers: List<List<Int>> = [] }
 
-    (our_end, their_end) = (ours[i].end, theirs[j].end)
-    if not their_end.is_before(our_end) { i += 1 }
-    if not our_end.is_before(their_end) { j += 1 }
+// Takes in the next stroke.
+fn Nesting.add(edit self, take relatives: Relatives) {
+  next = @outers.size
+  for inner in relatives.inners { @outers[inner].push(next) }
+  @outers.push(relatives.outers)
+}
+
+// Returns the solid stroke that this one is a hole in, with no other between them. A stroke is
+// solid if it lies inside an even number of others.
+fn Nesting.solid_around(self, at: Int) -> Int? {
+  outers = @outers[at]
+  if outers.size % 2 == 0 { return none }
+  outers.first_where(outer => @outers[outer].size == outers.size - 1)
+}
+
+// Only the holes just inside a solid need trying, since a deeper one can't run along its edge
+// unless they do too.
+fn has_hole_along_edge(strokes: [Stroke], nesting: Nesting) -> Bool {
+  any at, hole in strokes {
+    nesting.solid_around(at) is some(solid) and runs_along_edge(hole, strokes[solid])
+  }
+}
+
+fn runs_along_edge(hole: Stroke, solid: Stroke) -> Bool {
+  hole.edges.any(path => {
+    // This first test is only for speed, as most of a hole's edges are in line with none of the
+    // solid's.
+    solid.edges.any(edge => is_in_line(path, edge))
+      and (both_end_at(path, hole, :left, solid) or both_end_at(path, hole, :right, solid))
+  })
+}
+
+// Looks for a part of the path with the hole's area on one side, and none of the solid's on the
+// other. The solid covers all that the hole does, so both areas end there. They don't at a seam.
+fn both_end_at(path: Edge, hole: Stroke, hole_side: PathSide, solid: Stroke) -> Bool {
+  near = stretches_beside(path, hole_side, hole.edges)
+  far = stretches_beside(path, hole_side.opposite(), solid.edges)
+  var is_found = false
+  walk_together(near, far, (has_hole, solid_goes_on) => {
+    if has_hole and not solid_goes_on { is_found = true }
+  })
+
+  is_found
+}
+
+// Follows two walks along one path. For each part of it in which neither changes, this tells
+// `visit` whether each walk is inside its polygon.
+fn walk_together(first: [Stretch], second: [Stretch], visit: fn(Bool, Bool)) {
+  var i = 0, j = 0
+  while i < first.size and j < second.size {
+    visit(first[i].turns != 0, second[j].turns != 0)
+
+    (first_end, second_end) = (first[i].end, second[j].end)
+    if not second_end.is_before(first_end) { i += 1 }
+    if not first_end.is_before(second_end) { j += 1 }
   }
 }
 
@@ -137,6 +177,10 @@ data Crossing { at: Place, change: Int }
 
 // The side of a path that a walk is on.
 type PathSide = left | right
+
+fn PathSide.opposite(self) -> PathSide {
+  if self is :left { :right } else { :left }
+}
 
 // Splits the walk wherever the outline crosses it. The walk is just to one side of the path, so a
 // corner that's exactly in line with the path is on the walk's other side.
