@@ -10,7 +10,7 @@ import ./letter { Length, PositiveLength }
 import ./report
 import ./sign { Plan }
 import ./stacking { TooHigh }
-import ./strokes
+import ./strokes { Overlapping }
 import ./wording { BadWording }
 
 // A board may be far larger than any other length, so that the width or height named in a refusal
@@ -87,7 +87,7 @@ fn run(options: Options) {
   }
 
   // Only the wording's letters are checked, once none is missing, and before the board's size is.
-  claim before wording.check_strokes(checked) {
+  claim before strokes.check(checked) {
     any wording.spell_lines(_, _, _) returned looked_up { identical(looked_up, checked) }
   }
 
@@ -139,7 +139,7 @@ fn run(options: Options) {
   if io.is_same_file(options.font.path(), options.out.path()) { fail OverwritesFont {} }
 
   spelled_lines = wording.spell_lines(typeface, options.wording, kerns)
-  wording.check_strokes(spelled_lines)
+  strokes.check(spelled_lines)
   fitted = sign.set(spelled_lines, rules_for(options, typeface), plan_for(options, typeface))
   page = drawing.svg(fitted, typeface.mm_per_unit)
   io.save_or_print(options.out.path(), add => add(page))
@@ -159,6 +159,7 @@ fn main() -> u8 {
       TooHigh(e) =>
         complain(1, "the wording needs a height of {e.needed}, but the board's is {e.board_height}")
       BadWording(e) => complain(2, e.message())
+      Overlapping(e) => complain(2, e.message())
       BadKern(e) => complain(2, "--kern {e.message()}")
       BadFont(e) => complain(2, "{options.font.text()}: {e.message}")
       OverwritesFont(_) => complain(2, "--out would overwrite the font")

@@ -1,7 +1,7 @@
-// Finds out whether a letter's strokes overlap, which would leave holes in the layout.
+// Refuses letters whose strokes overlap, which would leave holes in the layout.
 //
-// It works by walks. A walk runs just to one side of an edge, and notes how many times a polygon
-// goes round the area that it passes through.
+// Overlaps are found by walks. A walk runs just to one side of an edge, and notes how many times a
+// polygon goes round the area that it passes through.
 //
 // Every area that outlines enclose has one of their edges on its right, and that edge isn't level.
 // So walks up the left side of each such edge pass through all of those areas, however small. They
@@ -10,6 +10,36 @@
 // Whether a hole runs along a solid polygon's edge depends on both sides of the hole's own edges.
 // So those are walked on the left and on the right, and the level ones are walked too.
 import ./letter { Edge, Letter, Point, edges_around, extent }
+import ./wording { SpelledLine, quoted }
+
+pub data Overlapping { names: List<Char> }
+
+pub fn Overlapping.message(self) -> Text {
+  "strokes overlap in {quoted(@names)}: merge them into one outline"
+}
+
+// Refuses wording that uses letters whose strokes overlap, and names each one once, in order.
+pub fn check(lines: [SpelledLine]) {
+  claim succeeds == every line in lines {
+    every shape in line.shapes { not overlap(shape) }
+  }
+
+  var shapes = List<Letter>()
+  for i, line in lines {
+    invariant every k in 0..i {
+      every shape in lines[k].shapes { shapes.has(shape) }
+    }
+
+    invariant every shape in shapes {
+      any other in lines { other.shapes.has(shape) }
+    }
+
+    for shape in line.shapes { shapes.push_unique(shape) }
+  }
+
+  names = shapes.filter(shape => overlap(shape)).map(shape => shape.name)
+  if not names.is_empty() { fail Overlapping { names } }
+}
 
 // Says whether one polygon goes round some area more than once, two share some area and neither is
 // a hole in the other, or a hole runs along the edge of a solid polygon that it's in.

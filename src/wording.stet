@@ -3,7 +3,6 @@ import json
 import ./font { Font }
 import ./kerning { Kerns, Pair }
 import ./letter { Letter }
-import ./strokes
 
 // One line of the wording. A letter that's repeated has one entry in `shapes`, so that its outline
 // is only studied once.
@@ -17,17 +16,16 @@ pub data Slot { shape: Size, spaces: Size, kerning: Int }
 // How far a line reaches up and down, measured upward from its baseline.
 pub data Extent { bottom: Int, top: Int }
 
-pub type BadWording = blank | missing(List<Char>) | overlapping(List<Char>)
+pub type BadWording = blank | missing(List<Char>)
 
 pub fn BadWording.message(self) -> Text {
   match self {
     :blank => "the wording has no letters"
     :missing(names) => "the font has no {quoted(names)}"
-    :overlapping(names) => "strokes overlap in {quoted(names)}: merge them into one outline"
   }
 }
 
-fn quoted(names: [Char]) -> Text { names.map(name => json.quote("{name}")).join(", ") }
+pub fn quoted(names: [Char]) -> Text { names.map(name => json.quote("{name}")).join(", ") }
 
 // Says that the slots hold the font's letter for each name that isn't a space, in order. So the
 // letter in slot i comes after i letters and that slot's spaces.
@@ -145,29 +143,6 @@ pub fn spell_lines(font: Font, text: Str, kerns: Kerns = Map()) -> List<SpelledL
 
 fn lines_with_letters(text: Str) -> List<Str> {
   text.split('\n').filter(line => not line.trim_chars(" ").is_empty())
-}
-
-// Refuses wording that uses a letter whose strokes overlap, since it would be cut with holes.
-pub fn check_strokes(lines: [SpelledLine]) {
-  claim succeeds == every line in lines {
-    every shape in line.shapes { not strokes.overlap(shape) }
-  }
-
-  var shapes = List<Letter>()
-  for i, line in lines {
-    invariant every k in 0..i {
-      every shape in lines[k].shapes { shapes.has(shape) }
-    }
-
-    invariant every shape in shapes {
-      any other in lines { other.shapes.has(shape) }
-    }
-
-    for shape in line.shapes { shapes.push_unique(shape) }
-  }
-
-  names = shapes.filter(shape => strokes.overlap(shape)).map(shape => shape.name)
-  if not names.is_empty() { fail BadWording.overlapping(names) }
 }
 
 pub fn SpelledLine.letter(self, at: Int) -> read Letter {
