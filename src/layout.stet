@@ -129,11 +129,11 @@ spec fn keeps_clearances(spelled: SpelledLine, rules: Rules, positions: [Int]) -
 }
 
 spec fn spec_room_for_spaces(spelled: SpelledLine, rules: Rules, earlier: Int, later: Int) -> Int {
-  (spelled.slots[later].spaces - spelled.slots[earlier].spaces) * rules.word_space
+  (spelled.slots[later].spaces_so_far - spelled.slots[earlier].spaces_so_far) * rules.word_space
 }
 
 spec fn spec_kerning_between(spelled: SpelledLine, earlier: Int, later: Int) -> Int {
-  spelled.slots[later].kerning - spelled.slots[earlier].kerning
+  spelled.slots[later].kerning_so_far - spelled.slots[earlier].kerning_so_far
 }
 
 // What comes on top of an even gap, after the letter at this index.

@@ -9,9 +9,8 @@ import ./letter { Letter }
 pub data SpelledLine { shapes: List<Letter>, slots: List<Slot> }
   where slots.size > 0, every slot in slots { slot.shape < shapes.size }
 
-// One letter of the line. `spaces` counts all the word spaces between it and the first letter, and
-// `kerning` adds up all the kerns.
-pub data Slot { shape: Size, spaces: Size, kerning: Int }
+// One letter of the line, with running totals of the spaces and the kerns since the first letter.
+pub data Slot { shape: Size, spaces_so_far: Size, kerning_so_far: Int }
 
 // How far a line reaches up and down, measured upward from its baseline.
 pub data Extent { bottom: Int, top: Int }
@@ -28,15 +27,15 @@ pub fn BadWording.message(self) -> Text {
 pub fn quoted(names: [Char]) -> Text { names.map(name => json.quote("{name}")).join(", ") }
 
 // Says that the slots hold the font's letter for each name that isn't a space, in order. So the
-// letter in slot i comes after i letters and that slot's spaces.
+// letter in slot i comes after i letters and the spaces so far.
 spec fn spells(shapes: [Letter], slots: [Slot], font: Font, names: [Char]) -> Bool {
   slots.size == names.count(name => name != ' ')
-    and every i in 1..slots.size { slots[i - 1].spaces <= slots[i].spaces }
+    and every i in 1..slots.size { slots[i - 1].spaces_so_far <= slots[i].spaces_so_far }
     and every i, slot in slots {
       slot.shape < shapes.size
-        and i + slot.spaces < names.size
-        and names[i + slot.spaces] != ' '
-        and font.letters.get(names[i + slot.spaces]) is some(letter)
+        and i + slot.spaces_so_far < names.size
+        and names[i + slot.spaces_so_far] != ' '
+        and font.letters.get(names[i + slot.spaces_so_far]) is some(letter)
         and identical(letter, shapes[slot.shape])
     }
 }
@@ -54,8 +53,8 @@ spec fn is_kerned(shapes: [Letter], slots: [Slot], kerns: Kerns) -> Bool {
     (before, after) = (slots[i - 1], slots[i])
     before.shape < shapes.size and after.shape < shapes.size and {
       pair = Pair { first: shapes[before.shape].name, second: shapes[after.shape].name }
-      after.kerning - before.kerning
-        == if before.spaces == after.spaces { kerns.get(pair) else 0 } else { 0 }
+      after.kerning_so_far - before.kerning_so_far
+        == if before.spaces_so_far == after.spaces_so_far { kerns.get(pair) else 0 } else { 0 }
     }
   }
 }
@@ -82,7 +81,7 @@ pub fn spell(font: Font, text: Str, kerns: Kerns = Map()) -> SpelledLine {
 
     invariant missing.is_empty()
       == every k in 0..at { names[k] == ' ' or font.letters.has(names[k]) }
-    invariant every slot in slots { slot.spaces <= spaces and slot.shape < shapes.size }
+    invariant every slot in slots { slot.spaces_so_far <= spaces and slot.shape < shapes.size }
     invariant all_are_used(shapes, slots)
     invariant if missing.is_empty() {
       slots.size + spaces == at and spells(shapes, slots, font, names[..at])
@@ -90,8 +89,8 @@ pub fn spell(font: Font, text: Str, kerns: Kerns = Map()) -> SpelledLine {
 
     invariant if missing.is_empty() { is_kerned(shapes, slots, kerns) }
     invariant if slots.last() is some(last) {
-      last.kerning == kerning
-        and if missing.is_empty() { (last.spaces == spaces) == (names[at - 1] != ' ') }
+      last.kerning_so_far == kerning
+        and if missing.is_empty() { (last.spaces_so_far == spaces) == (names[at - 1] != ' ') }
     }
 
     if name == ' ' {
@@ -103,7 +102,7 @@ pub fn spell(font: Font, text: Str, kerns: Kerns = Map()) -> SpelledLine {
         kerning += kerns.get(Pair { first: names[at - 1], second: name }) else 0
       }
 
-      slots.push(Slot { shape, spaces, kerning })
+      slots.push(Slot { shape, spaces_so_far: spaces, kerning_so_far: kerning })
     } else {
       missing.add(name)
     }
@@ -157,11 +156,11 @@ pub fn SpelledLine.letter(self, at: Int) -> read Letter {
 pub fn SpelledLine.last_letter(self) -> read Letter { @letter(@slots.size - 1) }
 
 pub fn SpelledLine.spaces_between(self, earlier: Int, later: Int) -> Size {
-  @slots[later].spaces - @slots[earlier].spaces
+  @slots[later].spaces_so_far - @slots[earlier].spaces_so_far
 }
 
 pub fn SpelledLine.kerning_between(self, earlier: Int, later: Int) -> Int {
-  @slots[later].kerning - @slots[earlier].kerning
+  @slots[later].kerning_so_far - @slots[earlier].kerning_so_far
 }
 
 // Returns the heights of the line's lowest and highest points.

@@ -4,7 +4,8 @@ import ./shapes { small_font }
 test "repeated letters share a shape, and only inner spaces count" {
   spelled = spell(small_font(), " AV  A I ")
   expect spelled.shapes.map(shape => shape.name) == ['A', 'V', 'I']
-  expect spelled.slots.map(slot => (slot.shape, slot.spaces)) == [(0, 0), (1, 0), (0, 2), (2, 3)]
+  expect spelled.slots.map(slot => (slot.shape, slot.spaces_so_far))
+    == [(0, 0), (1, 0), (0, 2), (2, 3)]
   expect spelled.letter(2).name == 'A' and spelled.last_letter().name == 'I'
   expect spelled.spaces_between(2, 3) == 1
 }
