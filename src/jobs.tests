@@ -96,7 +96,7 @@ fn random_drawing(edit rng: random.Rng, reach: Int, may_overlap: Bool) -> List<L
 pub fn Job.font(self) -> Font { font_of(@drawings.map((name, drawn) => Letter(name, drawn))) }
 
 pub fn Job.spell(self) -> SpelledLine {
-  wording.spell(@font(), @text, kerning.parse(@kerns.map((pair, amount) => "{pair}={amount}")))
+  shapes.spell(@font(), @text, kerning.parse(@kerns.map((pair, amount) => "{pair}={amount}")))
 }
 
 // Draws on a tiny grid, so that polygons often touch, nest or cover just the same area.

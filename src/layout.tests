@@ -3,8 +3,7 @@ import ./font
 import ./jobs { Job, random_job }
 import ./kerning
 import ./model
-import ./shapes { Scribble, are_too_close, font_of, small_font }
-import ./wording { spell }
+import ./shapes { Scribble, are_too_close, font_of, small_font, spell }
 
 const usual = Rules { margin: 0, minimum: 2, depth: 4, word_space: 5 }
 

@@ -1,6 +1,8 @@
-// Letters for the other tests.
+// Letters, and lines of them, for the other tests.
 import ./font { Font }
+import ./kerning { Kerns }
 import ./letter { Letter, Point }
+import ./wording { SpelledLine, spell_lines }
 
 // Makes a letter from text such as "0,0 4,0 2,8", with " / " between polygons.
 pub fn draw(polygons: Str, name: Char = '?') -> Letter {
@@ -26,6 +28,12 @@ pub fn font_of(letters: [Letter]) -> Font {
 
 pub fn small_font() -> Font {
   font_of([a(), c(), i(), t(), v(), dot(), draw("0,8 1,8 1,10", '’')])
+}
+
+// Spells wording that has just one line.
+pub fn spell(font: Font, text: Str, kerns: Kerns = Map()) -> SpelledLine {
+  [line] = spell_lines(font, text, kerns) else panic("expected one line")
+  line
 }
 
 // A generated letter on a small grid, whose edges often cross, touch and overlap.

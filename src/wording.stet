@@ -63,91 +63,101 @@ spec fn can_spell(font: Font, names: [Char]) -> Bool {
   names.any(name => name != ' ') and names.all(name => name == ' ' or font.letters.has(name))
 }
 
-// Spaces at either end are ignored.
-pub fn spell(font: Font, text: Str, kerns: Kerns = Map()) -> SpelledLine {
-  spec typed = text.trim_chars(" ").char_list()
-  claim if succeeds { spells(result.shapes, result.slots, font, typed) }
-  claim if succeeds { all_are_used(result.shapes, result.slots) }
-  claim if succeeds { is_kerned(result.shapes, result.slots, kerns) }
-  claim succeeds == can_spell(font, typed)
-
-  names = text.trim_chars(" ").char_list()
-  var shapes = List<Letter>(), slots = List<Slot>(), missing = Set<Char>()
-  var spaces = 0, kerning = 0
-  for at, name in names {
-    invariant every shape in shapes {
-      font.letters.get(shape.name) is some(letter) and identical(letter, shape)
-    }
-
-    invariant missing.is_empty()
-      == every k in 0..at { names[k] == ' ' or font.letters.has(names[k]) }
-    invariant every slot in slots { slot.spaces_so_far <= spaces and slot.shape < shapes.size }
-    invariant all_are_used(shapes, slots)
-    invariant if missing.is_empty() {
-      slots.size + spaces == at and spells(shapes, slots, font, names[..at])
-    }
-
-    invariant if missing.is_empty() { is_kerned(shapes, slots, kerns) }
-    invariant if slots.last() is some(last) {
-      last.kerning_so_far == kerning
-        and if missing.is_empty() { (last.spaces_so_far == spaces) == (names[at - 1] != ' ') }
-    }
-
-    if name == ' ' {
-      spaces += 1
-    } else if font.letters.get(name) is some(found) {
-      shape = shapes.find_where(known => known.name == name) else shapes.size
-      if shape == shapes.size { shapes.push(found) }
-      if at > 0 and names[at - 1] != ' ' {
-        kerning += kerns.get(Pair { first: names[at - 1], second: name }) else 0
-      }
-
-      slots.push(Slot { shape, spaces_so_far: spaces, kerning_so_far: kerning })
-    } else {
-      missing.add(name)
-    }
-  }
-
-  if not missing.is_empty() { fail BadWording.missing(missing.keys()) }
-  if slots.is_empty() { fail BadWording.blank }
-  SpelledLine { shapes, slots }
+// Says for the claims what `typed_names` works out.
+spec fn spec_typed_names(lines: [Str]) -> [List<Char>] {
+  trimmed = lines.map(line => line.trim_chars(" ").char_list())
+  trimmed.filter(names => names.any(name => name != ' '))
 }
 
-// A newline starts a new line, and lines with no letters are dropped.
+// A newline starts a new line.
 pub fn spell_lines(font: Font, text: Str, kerns: Kerns = Map()) -> List<SpelledLine> {
-  spec wanted = lines_with_letters(text)
+  spec wanted = spec_typed_names(text.split('\n').list())
   claim if succeeds {
     0 < result.size == wanted.size and every i, line in result {
-      spells(line.shapes, line.slots, font, wanted[i].trim_chars(" ").char_list())
+      spells(line.shapes, line.slots, font, wanted[i])
         and all_are_used(line.shapes, line.slots)
         and is_kerned(line.shapes, line.slots, kerns)
     }
   }
 
-  claim succeeds
-    == (wanted.size > 0
-      and every line in wanted { can_spell(font, line.trim_chars(" ").char_list()) })
+  claim succeeds == (wanted.size > 0 and every names in wanted { can_spell(font, names) })
 
-  typed = lines_with_letters(text)
+  typed = typed_names(text.split('\n').list())
   if typed.is_empty() { fail BadWording.blank }
 
-  var lines = List<SpelledLine>(), missing = Set<Char>()
-  for line in typed {
-    lines.push(spell(font, line, kerns)) catch :missing(names) { missing.extend(names) }
-  }
+  missing = missing_letters(font, typed)
+  if not missing.is_empty() { fail BadWording.missing(missing) }
 
-  if lines.size < typed.size { fail BadWording.missing(missing.keys()) }
-  lines
+  typed.map(names => spell_line(font, names, kerns))
 }
 
-fn lines_with_letters(text: Str) -> List<Str> {
-  text.split('\n').filter(line => not line.trim_chars(" ").is_empty())
+// Returns each line's characters. Spaces at its ends are ignored, and a line with no letters is
+// dropped.
+fn typed_names(lines: [Str]) -> List<List<Char>> {
+  claim result == spec_typed_names(lines)
+
+  lines
+    .map(line => line.trim_chars(" ").char_list())
+    .filter(names => names.any(name => name != ' '))
+}
+
+// Returns each letter that the font lacks once, in the order that they were typed.
+fn missing_letters(font: Font, lines: [List<Char>]) -> List<Char> {
+  claim result.is_empty() == every names in lines {
+    every name in names { name == ' ' or font.letters.has(name) }
+  }
+
+  missing =
+    lines.flat_map(names => names.filter(name => name != ' ' and not font.letters.has(name)))
+  Set.of(missing).keys()
+}
+
+fn spell_line(font: Font, names: [Char], kerns: Kerns) -> SpelledLine {
+  proved require can_spell(font, names)
+  claim spells(result.shapes, result.slots, font, names)
+  claim all_are_used(result.shapes, result.slots)
+  claim is_kerned(result.shapes, result.slots, kerns)
+
+  var shapes = List<Letter>(), slots = List<Slot>()
+  var spaces_so_far = 0, kerning_so_far = 0
+  for at, name in names {
+    invariant every shape in shapes {
+      font.letters.get(shape.name) is some(letter) and identical(letter, shape)
+    }
+
+    invariant every slot in slots {
+      slot.spaces_so_far <= spaces_so_far and slot.shape < shapes.size
+    }
+
+    invariant all_are_used(shapes, slots)
+    invariant slots.size + spaces_so_far == at and spells(shapes, slots, font, names[..at])
+    invariant is_kerned(shapes, slots, kerns)
+    invariant if slots.last() is some(last) {
+      last.kerning_so_far == kerning_so_far
+        and (last.spaces_so_far == spaces_so_far) == (names[at - 1] != ' ')
+    }
+
+    if name == ' ' {
+      spaces_so_far += 1
+      continue
+    }
+
+    shape = shapes.find_where(known => known.name == name) else shapes.size
+    if shape == shapes.size { shapes.push(font.letters[name]) }
+    if at > 0 and names[at - 1] != ' ' {
+      kerning_so_far += kerns.get(Pair { first: names[at - 1], second: name }) else 0
+    }
+
+    slots.push(Slot { shape, spaces_so_far, kerning_so_far })
+  }
+
+  SpelledLine { shapes, slots }
 }
 
 pub fn SpelledLine.letter(self, at: Int) -> read Letter {
   require 0 <= at < @slots.size
 
-  // This ties the layout's claims, which name letters this way, to what `spell` claims.
+  // This ties the layout's claims, which name letters this way, to what `spell_lines` claims.
   claim identical(result, @shapes[@slots[at].shape])
 
   @shapes[@slots[at].shape]

@@ -1,5 +1,5 @@
 import ./kerning
-import ./shapes { small_font }
+import ./shapes { small_font, spell }
 
 test "repeated letters share a shape, and only inner spaces count" {
   spelled = spell(small_font(), " AV  A I ")
@@ -11,12 +11,12 @@ test "repeated letters share a shape, and only inner spaces count" {
 }
 
 test "every missing letter is named once" {
-  expect spell(small_font(), "AxéxV\t") fails BadWording.missing(['x', 'é', '\t'])
+  expect spell_lines(small_font(), "AxéxV\t") fails BadWording.missing(['x', 'é', '\t'])
   expect BadWording.missing(['é', '\t']).message() == `the font has no "é", "\t"`
 }
 
 test "wording needs a letter" {
-  expect spell(small_font(), each("", "  ")) fails BadWording.blank
+  expect spell_lines(small_font(), each("", "  ")) fails BadWording.blank
 }
 
 test "lines with no letters are dropped, and each line's end spaces are ignored" {
