@@ -303,11 +303,17 @@ proof fn left_side_gives_a_lane(corners: Corners, minimum: Int) {
     side_is_beyond(bottom, left, minimum)
     nearest_corner_decides(corners, bottom, lower.square(), minimum)
   } else if rim(left, minimum).dot(upper) >= 0 {
+    // The left corner is nearest. The lower side comes toward the rim up to there.
     rim_leads(left, lower, minimum)
+
+    // And the upper side leads away from it.
     rim_leads(left, upper, minimum)
+
+    // That corner is at least the minimum along its own direction.
     corner_is_beyond(left, minimum)
     nearest_corner_decides(corners, left, rim(left, minimum), minimum)
   } else if rim(top, minimum).dot(upper) > 0 {
+    // The upper side is nearest, and is at least the minimum along the direction square to it.
     side_is_beyond(left, top, minimum)
     nearest_corner_decides(corners, left, upper.square(), minimum)
   } else {
